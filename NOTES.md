@@ -1,0 +1,14 @@
+# Notes
+
+## Open questions
+- **Which logarithm is "compact"?** The spec names no basis. The package keeps the logarithm's coefficients at Lyndon words, which is the fewest numbers that lose nothing. Some libraries give coordinates in the basis of Lyndon brackets instead. The two always agree up to depth 2, and can differ beyond it.
+- **What does a lead mean for channels that move in opposite directions?** The spec ties a lead to the signed area, and so does the package. If one channel is a delayed and negated copy of the other, the area's sign flips, and the copy is named as the leader. The caller has to negate such a channel first.
+
+## Rules that must always hold
+1. With exact scalars, the signature of two joined paths is the product of their signatures.
+2. With exact scalars, a path followed by its reverse gives the identity, and removing a known beginning leaves the signature of the rest.
+3. With exact scalars, extra points along a straight segment change nothing.
+4. A lead is reported only when the signed area is nonzero. Rounding never invents a lead or swaps the leader.
+5. The compact logarithm loses nothing: with exact scalars, the signature can be rebuilt from it.
+6. Exact scalars never round or overflow.
+7. Bad input is refused with a reason, and no answer ever holds a NaN or an infinity.
