@@ -1,0 +1,37 @@
+expect "{Fraction(-6, 8)} {Fraction(10, 2)} {Fraction(0, 7)}" == "-3/4 5 0"
+expect Fraction(1, 6).add(Fraction(1, 3)) == Fraction(1, 2)
+expect Fraction(1, 6).sub(Fraction(1, 6)) == Fraction(0)
+expect Fraction(-2, 3).mul(Fraction(9, 4)) == Fraction(-3, 2)
+expect Fraction(4, 3).div_int(6) == Fraction(2, 9)
+expect Fraction(-1, 2).is_less(Fraction(-1, 3)) and not Fraction(1, 2).is_less(Fraction(2, 4))
+
+test "a fraction can outgrow an Int and a float" {
+  var power = Fraction(Int.min_value())
+  expect "{power.neg()}" == "9223372036854775808"
+  for _ in 0..5 { power = power.mul(power) }
+  expect power.add(Fraction(1, 3)).sub(power) == Fraction(1, 3)
+  expect power.to_float() is none
+}
+
+type Positive = Int where it > 0
+
+test "equal values are ==, however they were reached" (a: Int, b: Positive, c: Int, d: Positive) {
+  x = Fraction(a, b)
+  y = Fraction(c, d)
+  expect x.add(y).sub(y) == x
+  expect x.mul(Fraction(d)).div_int(d) == x
+  expect x.mul(x.add(y)) == x.mul(x).add(y.mul(x))
+}
+
+expect Fraction.from_float(-0.375) == Fraction(-3, 8)
+expect Fraction.from_float(0.1) == Fraction(3602879701896397, 1 << 55)
+
+test "a finite float survives a round trip" (x: F64) {
+  expect Fraction.from_float(x)?.to_float() == if x.is_finite() { some(x) } else { none }
+}
+
+test "the extreme floats convert exactly" {
+  x = each(5e-324, F64.smallest_normal(), F64.max_value(), -F64.max_value(), -0.0)
+  expect Fraction.from_float(x)?.to_float() == x
+  expect Fraction.from_float(each(F64.nan(), F64.infinity())) is none
+}
