@@ -1,0 +1,53 @@
+// The numbers that a path's coordinates can be: F64 for speed, or Fraction for exact answers.
+
+import math
+import ./fraction { Fraction }
+
+pub trait Scalar: Owned + Copy + Equal {
+  whole(n: Int) -> Self uses nothing
+  plus(self, other: Self) -> Self uses nothing
+  negated(self) -> Self uses nothing
+  times(self, other: Self) -> Self uses nothing
+
+  over(self, divisor: Int) -> Self uses nothing
+    require divisor > 0
+
+  exceeds(self, other: Self) -> Bool uses nothing
+
+  // False for an infinity or a NaN.
+  is_real(self) -> Bool uses nothing
+
+  // Returns the sum of a[i] * b[i]. Only the total may be rounded, so that products which cancel
+  // give exactly zero.
+  dot(a: [Self], b: [Self]) -> Self uses nothing
+    require a.size == b.size
+}
+
+pub fn Scalar.minus(self, other: Self) -> Self { @plus(other.negated()) }
+
+pub F64 is Scalar {
+  fn whole(n: Int) -> F64 { F64(n) }
+  fn plus(self, other: F64) -> F64 { self + other }
+  fn negated(self) -> F64 { 0.0 - self }  // Unlike -self, this never makes a negative zero.
+  fn times(self, other: F64) -> F64 { self * other }
+  fn over(self, divisor: Int) -> F64 { self / F64(divisor) }
+  fn exceeds(self, other: F64) -> Bool { self > other }
+  fn is_real(self) -> Bool { @is_finite() }
+  fn dot(a: [F64], b: [F64]) -> F64 { math.exact_dot(a, b) }
+}
+
+pub Fraction is Scalar {
+  fn whole(n: Int) -> Fraction { Fraction(n) }
+  fn plus(self, other: Fraction) -> Fraction { @add(other) }
+  fn negated(self) -> Fraction { @neg() }
+  fn times(self, other: Fraction) -> Fraction { @mul(other) }
+  fn over(self, divisor: Int) -> Fraction { @div_int(divisor) }
+  fn exceeds(self, other: Fraction) -> Bool { other.is_less(self) }
+  fn is_real(self) -> Bool { true }
+
+  fn dot(a: [Fraction], b: [Fraction]) -> Fraction {
+    var total = Fraction(0)
+    for i, x in a { total = total.add(x.mul(b[i])) }
+    total
+  }
+}
