@@ -6,8 +6,17 @@ import ./src/fraction
 import ./src/polyline
 import ./src/problem
 import ./src/scalar
+import ./src/signature
+import ./src/tensor
 
 pub type Polyline<T: Scalar> = polyline.Polyline<T>
+pub type Signature<T: Scalar> = signature.Signature<T>
 pub type Fraction = fraction.Fraction
 pub type Problem = problem.Problem
 pub trait Scalar = scalar.Scalar
+
+// Returns how many terms a signature has. That grows quickly with the depth, so check it first if
+// the sizes come from outside.
+pub fn term_count(channels: Int, depth: Int) -> Size fails Problem {
+  tensor.term_count(channels, depth)
+}

@@ -6,6 +6,11 @@ pub type Problem =
   | uneven_point(Int)
   // The number at this position is an infinity or a NaN. In a path, it's the point's position.
   | not_finite(Int)
+  | no_depth
+  // No list could hold a signature with this many channels and this depth.
+  | too_many_terms
+  // A float in the answer, or on the way to it, is too large.
+  | overflow
 
 pub Problem is Shown {
   fn text(self) -> Text {
@@ -14,6 +19,9 @@ pub Problem is Shown {
       :no_channels => "a path needs at least one channel"
       :uneven_point(at) => "point {at} doesn't have one coordinate for each channel"
       :not_finite(at) => "there's an infinity or a NaN at position {at}"
+      :no_depth => "the depth has to be at least 1"
+      :too_many_terms => "a signature of that depth has more terms than a list can hold"
+      :overflow => "a term is too large for a float: scale the path down, or use fractions"
     }
   }
 }

@@ -1,0 +1,89 @@
+// Generated paths, and a slow model that works out a signature from its definition by integrating
+// polynomials. It shares nothing with the package but Fraction.
+
+import ./fraction { Fraction }
+import ./polyline { Polyline }
+import ./signature { Signature }
+
+pub type Channels = Int where 1 <= it <= 3
+pub type Depth = Int where 1 <= it <= 4
+pub type Numerator = Int where -9 <= it <= 9
+pub type Denominator = Int where 1 <= it <= 4
+
+// A step in up to three channels.
+pub data Step { numerators: [Numerator; 3], denominator: Denominator }
+pub type Steps = List<Step> where it.size <= 5
+
+pub type Points = List<List<Fraction>>
+
+pub fn origin(channels: Int) -> List<Fraction> { List.filled(channels, Fraction(0)) }
+
+// Returns the start, and each point that the steps reach from there.
+pub fn walk(start: [Fraction], steps: [Step]) -> Points {
+  var points: Points = [copy start]
+  for at, step in steps {
+    points.push(List.filled_by(start.size, channel => {
+      points[at][channel].add(Fraction(step.numerators[channel], step.denominator))
+    }))
+  }
+
+  points
+}
+
+pub fn whole_points(points: [List<Int>]) -> Points {
+  points.map(point => point.map(n => Fraction(n)))
+}
+
+pub fn to_floats(numbers: [Fraction]) -> List<F64> {
+  numbers.map(x => x.to_float() else panic("a test's numbers are small"))
+}
+
+pub fn exact_signature(points: Points, depth: Int) -> Signature<Fraction> {
+  Signature.of(Polyline<Fraction>.new(points), depth)
+}
+
+pub fn float_signature(points: [List<F64>], depth: Int) -> Signature<F64> {
+  Signature.of(Polyline<F64>.new(points), depth)
+}
+
+// Whether each float is the exact number to nine digits, or to nine places if it's small.
+pub fn are_near(floats: [F64], exact: [Fraction]) -> Bool {
+  if floats.size != exact.size { return false }
+  for i, x in to_floats(exact) {
+    if not floats[i].is_near(x, 1e-9 * max(x.abs(), 1.0)) { return false }
+  }
+
+  true
+}
+
+// Lists the words of 1 to `depth` letters, with shorter ones first and then in dictionary order.
+pub fn all_words(channels: Int, depth: Int) -> List<List<Int>> {
+  var words = List<List<Int>>(), longest: List<List<Int>> = [[]]
+  for _ in 0..depth {
+    longest = longest.flat_map(word => List.filled_by(channels, letter => word + [letter]))
+    words.extend(longest)
+  }
+
+  words
+}
+
+// The integral for the empty word is 1, and the one for a word that ends in c is the integral of
+// the one for the rest of the word against channel c. Along a segment, each is a polynomial in a
+// time that runs from 0 to 1, which is kept as its coefficients with the constant first.
+pub fn iterated_integral(points: Points, word: [Int]) -> Fraction {
+  var so_far = [Fraction(1)].list() + List.filled(word.size, Fraction(0))
+  for at in 1..points.size {
+    var polynomial: List<Fraction> = [Fraction(1)]
+    for i, channel in word {
+      speed = points[at][channel].sub(points[at - 1][channel])
+      var integral: List<Fraction> = [so_far[i + 1]]
+      for power, x in polynomial { integral.push(x.mul(speed).div_int(power + 1)) }
+      polynomial = integral
+
+      so_far[i + 1] = Fraction(0)
+      for x in polynomial { so_far[i + 1] = so_far[i + 1].add(x) }
+    }
+  }
+
+  so_far[word.size]
+}

@@ -1,0 +1,41 @@
+import ./polyline { Polyline }
+import ./problem { Problem }
+import ./scalar { Scalar }
+import ./tensor { Tensor }
+
+// The iterated integrals of a path, up to some depth. It has one term for each word, which is a
+// list of 1 to `depth` channels.
+pub type Signature<T: Scalar> { tensor: Tensor<T> }
+  claim @tensor.is_finite()
+
+Signature is Equal
+
+// Returns the signature of a path that doesn't move.
+pub fn Signature.identity(channels: Int, depth: Int) -> Signature<T> fails Problem {
+  checked(Tensor<T>.one(channels, depth))
+}
+
+pub fn Signature.of(path: Polyline<T>, depth: Int) -> Signature<T> fails Problem {
+  var tensor = Tensor<T>.one(path.channels, depth)
+  tensor.prepend_path(path.samples)
+  checked(tensor)
+}
+
+pub fn Signature.channels(self) -> Int { @tensor.channels }
+
+pub fn Signature.depth(self) -> Int { @tensor.depth() }
+
+// Returns one term. The word [1] gives channel 1's total movement, and [0, 1] measures how much
+// channel 0 moved before channel 1. It's none if the word is longer than the depth, or has a letter
+// that isn't a channel. The empty word gives 1.
+pub fn Signature.term(self, word: [Int]) -> T? { @tensor.term(word) }
+
+// Returns all the terms, with shorter words first and then in dictionary order, as in [0], [1],
+// [0, 0], [0, 1], [1, 0], [1, 1]. The empty word is left out.
+pub fn Signature.terms(self) -> List<T> { @tensor.levels[1..].flat_map(level => level) }
+
+// An infinity or a NaN spoils every sum and product that it enters, so one test at the end will do.
+fn checked<T: Scalar>(take tensor: Tensor<T>) -> Signature<T> fails Problem {
+  if not tensor.is_finite() { fail :overflow }
+  Signature { tensor }
+}

@@ -1,0 +1,78 @@
+import ./fraction { Fraction }
+import ./model { Channels, Depth, Steps, exact_signature, float_signature, origin, walk }
+
+test "right and then up has the terms that are worked out by hand" {
+  corner = exact_signature(model.whole_points([[0, 0], [2, 0], [2, 3]]), 3)
+  expect "{corner.terms()}" == "[2, 3, 2, 6, 0, 9/2, 4/3, 6, 0, 9, 0, 0, 0, 9/2]"
+  expect corner.channels() == 2 and corner.depth() == 3
+  expect corner.term([]) == Fraction(1)
+  expect corner.term([0, 0, 0, 0]) is none and corner.term([0, each(2, -1)]) is none
+}
+
+test "each term is its iterated integral" (steps: Steps, channels: Channels, depth: Depth) {
+  points = walk(List.filled_by(channels, i => Fraction(i - 1, 3)), steps)
+  signature = exact_signature(points, depth)
+  words = model.all_words(channels, depth)
+  expect signature.terms() == words.map(word => model.iterated_integral(points, word))
+  expect signature.terms() == words.filter_map(word => signature.term(word))
+}
+
+test "deep and wide signatures match the model too" {
+  (channels, depth) = each((1, 25), (2, 8), (9, 3), (33, 2))
+  points = List.filled_by(4, i => List.filled_by(channels, c => Fraction((i * i + c * i) % 7, 4)))
+  expected = model.all_words(channels, depth).map(word => model.iterated_integral(points, word))
+  expect exact_signature(points, depth).terms() == expected
+  expect model.are_near(float_signature(points.map(model.to_floats), depth).terms(), expected)
+}
+
+test "floats come close to the exact terms" (steps: Steps, channels: Channels, depth: Depth) {
+  points = walk(origin(channels), steps)
+  floats = float_signature(points.map(model.to_floats), depth)
+  expect model.are_near(floats.terms(), exact_signature(points, depth).terms())
+}
+
+// From 0 to 6 sixths stays on the segment. The rest go past one of its ends and come back.
+type Sixths = Int where -3 <= it <= 9
+
+test "extra points along a segment change nothing" (
+  steps: Steps,
+  channels: Channels,
+  depth: Depth,
+  stops: [Sixths; 2],
+) {
+  points = walk(origin(channels), steps)
+  var finer: model.Points = [points[0], points[0]]
+  for at in 1..points.size {
+    for stop in stops {
+      finer.push(List.filled_by(channels, c => {
+        points[at - 1][c].mul(Fraction(6 - stop, 6)).add(points[at][c].mul(Fraction(stop, 6)))
+      }))
+    }
+
+    finer.push(points[at])
+  }
+
+  expect exact_signature(finer, depth) == exact_signature(points, depth)
+}
+
+test "a single point has the identity as its signature" {
+  expect float_signature([[4.0, 5.0]], 3) == Signature<F64>.identity(2, 3)
+  expect Signature<F64>.identity(2, 2).terms() == List.filled(6, 0.0)
+}
+
+test "an impossible size is refused before anything is allocated" {
+  expect Signature<F64>.identity(each(0, -1), 2) fails :no_channels
+  expect Signature<F64>.identity(2, each(0, -1)) fails :no_depth
+  expect Signature<F64>.identity(each(2, Int.max_value()), 48) fails :too_many_terms
+  expect Signature<F64>.identity(each(1, 2), Int.max_value()) fails :too_many_terms
+}
+
+test "the count of terms is known in advance" (channels: Channels, depth: Depth) {
+  expect tensor.term_count(channels, depth) == model.all_words(channels, depth).size
+}
+
+test "floats that overflow are refused" {
+  expect float_signature([[0.0], [1e200]], 1).terms() == [1e200]
+  expect float_signature([[0.0], [1e200]], 2) fails :overflow
+  expect float_signature([[-1e308], [1e308], [0.0]], 1) fails :overflow
+}

@@ -1,0 +1,98 @@
+// The truncated tensor algebra, in which signatures and their logarithms live.
+//
+// A word is a list of channels, and a tensor has one term for each word up to some length. Level k
+// holds the words of k letters in dictionary order, so a word's position is its letters read as
+// a number in base `channels`. Level 0 has just the empty word.
+
+import ./problem { Problem }
+import ./scalar { Scalar }
+
+pub type Tensor<T: Scalar> { pub readonly channels: Int, pub readonly levels: List<List<T>> }
+
+// Returns how many terms a signature has, which is channels + channels^2 + … + channels^depth.
+pub fn term_count(channels: Int, depth: Int) -> Size fails Problem {
+  if channels < 1 { fail :no_channels }
+  if depth < 1 { fail :no_depth }
+  if depth >= Size.max_items() { fail :too_many_terms }
+  if channels == 1 { return depth }
+
+  var count = 0
+  for _ in 0..depth {
+    count = (count + 1).checked_mul(channels) else fail :too_many_terms
+    if count >= Size.max_items() { fail :too_many_terms }
+  }
+
+  count
+}
+
+// Returns the tensor whose empty word has the term 1, and whose other terms are 0.
+pub fn Tensor.one(channels: Int, depth: Int) -> Tensor<T> fails Problem {
+  _ = term_count(channels, depth)
+  levels = List.filled_by(depth + 1, k => List.filled(channels.pow(k), T.whole(Int(k == 0))))
+  Tensor { channels, levels }
+}
+
+pub fn Tensor.depth(self) -> Int { @levels.size - 1 }
+
+// Returns none if the word is too long, or has a letter that isn't a channel.
+pub fn Tensor.term(self, word: [Int]) -> T? {
+  level = try @levels.get(word.size)
+  if not word.all(letter => 0 <= letter < @channels) { return none }
+  var position = 0
+  for letter in word { position = position * @channels + letter }
+  level[position]
+}
+
+pub fn Tensor.is_finite(self) -> Bool { @levels.all(level => level.all(x => x.is_real())) }
+
+// Multiplies on the left by the signature of each straight segment between these points, from the
+// last segment to the first. Working from that end makes the inner loops long and contiguous.
+//
+// A step v has the signature exp(v), so by Horner's rule level k of the product exp(v) S is
+// S[k] + v (S[k - 1] + v/2 (S[k - 2] + … + v/k S[0])).
+pub simd fn Tensor.prepend_path(edit self, samples: [T]) {
+  channels = @channels
+  depth = @depth()
+
+  // shares[n] is v/(n + 1), and partial[j] is the bracket above that begins with S[j].
+  var shares = List.filled(depth, List.filled(channels, T.whole(0)))
+  var partial = copy @levels[..depth]
+
+  for point in reverse 1..samples.size / channels {
+    for channel in 0..channels {
+      at = point * channels + channel
+      step = samples[at].minus(samples[at - channels])
+      for n in 0..depth { shares[n][channel] = step.over(n + 1) }
+    }
+
+    // Each level is worked out from the old values of those below it, so the top one goes first.
+    for k in reverse 1..=depth {
+      for j in 1..k {
+        set_outer(edit partial[j], @levels[j], shares[k - j], partial[j - 1])
+      }
+
+      add_outer(edit @levels[k], shares[0], partial[k - 1])
+    }
+  }
+}
+
+// Adds left[u] * right[v] to the term of each word uv.
+inline fn add_outer<T: Scalar>(edit out: [T], left: [T], right: [T]) {
+  require out.size == left.size * right.size
+
+  for i, factor in left {
+    edit row = out[i * right.size..(i + 1) * right.size]
+    for j, x in right { row[j] = row[j].plus(factor.times(x)) }
+  }
+}
+
+// The same, but it starts from `base` and overwrites `out`, which saves a pass to copy it.
+inline fn set_outer<T: Scalar>(edit out: [T], base: [T], left: [T], right: [T]) {
+  require out.size == left.size * right.size, base.size == out.size
+
+  for i, factor in left {
+    edit row = out[i * right.size..(i + 1) * right.size]
+    base_row = base[i * right.size..(i + 1) * right.size]
+    for j, x in right { row[j] = base_row[j].plus(factor.times(x)) }
+  }
+}
