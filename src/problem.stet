@@ -9,6 +9,8 @@ pub type Problem =
   | no_depth
   // No list could hold a signature with this many channels and this depth.
   | too_many_terms
+  // Two signatures differ in their number of channels or their depth.
+  | different_shapes
   // A float in the answer, or on the way to it, is too large.
   | overflow
 
@@ -21,6 +23,7 @@ pub Problem is Shown {
       :not_finite(at) => "there's an infinity or a NaN at position {at}"
       :no_depth => "the depth has to be at least 1"
       :too_many_terms => "a signature of that depth has more terms than a list can hold"
+      :different_shapes => "the signatures need the same number of channels and the same depth"
       :overflow => "a term is too large for a float: scale the path down, or use fractions"
     }
   }

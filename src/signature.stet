@@ -34,6 +34,23 @@ pub fn Signature.term(self, word: [Int]) -> T? { @tensor.term(word) }
 // [0, 0], [0, 1], [1, 0], [1, 1]. The empty word is left out.
 pub fn Signature.terms(self) -> List<T> { @tensor.levels[1..].flat_map(level => level) }
 
+// Returns the signature of this path followed by the next, which is the product of the two. A
+// signature doesn't record where its path was, so the next path starts where this one ends.
+pub fn Signature.join(self, next: Signature<T>) -> Signature<T> fails Problem {
+  if not @tensor.has_shape_of(next.tensor) { fail :different_shapes }
+  checked(@tensor.times(next.tensor))
+}
+
+// Returns the signature of the same path run backward, which is this one's inverse.
+pub fn Signature.reversed(self) -> Signature<T> { Signature { tensor: @tensor.antipode() } }
+
+// Returns the signature of what's left of this path after a known beginning. Nothing can tell
+// whether the path did begin that way. If not, the result is for a path that undoes `beginning`
+// and then follows this one.
+pub fn Signature.without_beginning(self, beginning: Signature<T>) -> Signature<T> fails Problem {
+  beginning.reversed().join(self)
+}
+
 // An infinity or a NaN spoils every sum and product that it enters, so one test at the end will do.
 fn checked<T: Scalar>(take tensor: Tensor<T>) -> Signature<T> fails Problem {
   if not tensor.is_finite() { fail :overflow }

@@ -76,3 +76,55 @@ test "floats that overflow are refused" {
   expect float_signature([[0.0], [1e200]], 2) fails :overflow
   expect float_signature([[-1e308], [1e308], [0.0]], 1) fails :overflow
 }
+
+test "joined paths have the product of their signatures" (
+  first: Steps,
+  second: Steps,
+  channels: Channels,
+  depth: Depth,
+) {
+  beginning = exact_signature(walk(origin(channels), first), depth)
+  rest = exact_signature(walk(origin(channels), second), depth)
+  whole = exact_signature(walk(origin(channels), first + second), depth)
+  expect beginning.join(rest) == whole
+  expect whole.without_beginning(beginning) == rest
+}
+
+test "a path and its reverse give the identity" (steps: Steps, channels: Channels, depth: Depth) {
+  points = walk(origin(channels), steps)
+  there = exact_signature(points, depth)
+  back = exact_signature(points.reversed(), depth)
+  identity = Signature<Fraction>.identity(channels, depth)
+  expect there.reversed() == back
+  expect there.join(back) == identity and back.join(there) == identity
+  expect exact_signature(points + points.reversed(), depth) == identity
+  expect there.join(identity) == there and identity.join(there) == there
+}
+
+test "floats join and reverse like fractions" (first: Steps, second: Steps, depth: Depth) {
+  beginning = float_signature(walk(origin(3), first).map(model.to_floats), depth)
+  rest = float_signature(walk(origin(3), second).map(model.to_floats), depth)
+  backward = exact_signature(walk(origin(3), first + second).reversed(), depth)
+  expect model.are_near(beginning.join(rest).reversed().terms(), backward.terms())
+  expect beginning.reversed().reversed() == beginning
+}
+
+test "the order of a join matters" {
+  right = float_signature([[0.0, 0.0], [1.0, 0.0]], 2)
+  up = float_signature([[0.0, 0.0], [0.0, 1.0]], 2)
+  expect right.join(up).term([0, 1]) == 1.0 and up.join(right).term([0, 1]) == 0.0
+}
+
+test "signatures of different shapes are refused" {
+  // Two channels at depth 2 have six terms, as do the first two of these.
+  (channels, depth) = each((6, 1), (1, 6), (2, 3), (3, 2))
+  other = Signature<F64>.identity(channels, depth)
+  expect Signature<F64>.identity(2, 2).join(other) fails :different_shapes
+  expect Signature<F64>.identity(2, 2).without_beginning(other) fails :different_shapes
+}
+
+test "a join that overflows is refused" {
+  far = float_signature([[0.0], [1e308]], 1)
+  expect far.join(far) fails :overflow
+  expect far.without_beginning(far.reversed()) fails :overflow
+}

@@ -45,6 +45,49 @@ pub fn Tensor.term(self, word: [Int]) -> T? {
 
 pub fn Tensor.is_finite(self) -> Bool { @levels.all(level => level.all(x => x.is_real())) }
 
+pub fn Tensor.has_shape_of(self, other: Tensor<T>) -> Bool {
+  @channels == other.channels and @depth() == other.depth()
+}
+
+// A word's term in the product is the sum of self[u] * other[v] over the ways to cut it into uv.
+pub fn Tensor.times(self, other: Tensor<T>) -> Tensor<T> {
+  require @has_shape_of(other)
+
+  levels = List.filled_by(@levels.size, k => product_level(self, other, k))
+  Tensor { channels: @channels, levels }
+}
+
+simd fn product_level<T: Scalar>(left: Tensor<T>, right: Tensor<T>, k: Int) -> List<T> {
+  var level = List.filled(left.channels.pow(k), T.whole(0))
+  for cut in 0..=k {
+    add_outer(edit level, left.levels[cut], right.levels[k - cut])
+  }
+
+  level
+}
+
+// Reverses each word, and negates the terms of those with an odd number of letters. For a
+// signature that gives the inverse, and nothing is rounded.
+pub fn Tensor.antipode(self) -> Tensor<T> {
+  levels = List.filled_by(@levels.size, k => List.filled_by(@levels[k].size, position => {
+    term = @levels[k][mirrored(position, k, @channels)]
+    if k % 2 == 0 { term } else { term.negated() }
+  }))
+
+  Tensor { channels: @channels, levels }
+}
+
+// Returns the position of the word that has this one's letters in the opposite order.
+fn mirrored(position: Int, length: Int, channels: Int) -> Int {
+  var rest = position, mirror = 0
+  for _ in 0..length {
+    mirror = mirror * channels + rest % channels
+    rest /= channels
+  }
+
+  mirror
+}
+
 // Multiplies on the left by the signature of each straight segment between these points, from the
 // last segment to the first. Working from that end makes the inner loops long and contiguous.
 //
