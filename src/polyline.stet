@@ -24,3 +24,46 @@ pub fn Polyline.from_samples(take samples: List<T>, channels: Int) -> Polyline<T
 }
 
 pub fn Polyline.point_count(self) -> Int { @samples.size / @channels }
+
+// Returns the area between the path and the chord from its end back to its start, with channel x
+// across and channel y up. It's positive where the path turns counterclockwise.
+//
+// With floats, the area is worked out exactly before it's rounded, so it never has the wrong sign.
+pub fn Polyline.signed_area(self, x: Int, y: Int) -> T fails Problem {
+  if not (0 <= x < @channels) { fail :no_such_channel(x) }
+  if not (0 <= y < @channels) { fail :no_such_channel(y) }
+
+  // This is the shoelace formula, with two products for each point. Subtracting coordinates first
+  // would halve the work, but would round.
+  products = 2 * @point_count()
+  across = List.filled_by(products, k => @coordinate(k / 2, x))
+  up = List.filled_by(products, k => {
+    if k % 2 == 0 { @coordinate(k / 2 + 1, y) } else { @coordinate(k / 2 - 1, y).negated() }
+  })
+
+  area = T.dot(across, up).over(2)
+  if not area.is_real() { fail :overflow }
+  area
+}
+
+// The points are taken as a ring, so the first comes after the last.
+fn Polyline.coordinate(self, point: Int, channel: Int) -> T {
+  @samples[point.floor_mod(@point_count()) * @channels + channel]
+}
+
+// One channel tends to move before another. The area is the signed area of the leader against the
+// follower, and is above zero.
+pub data Lead<T: Scalar> { leader: Int, follower: Int, area: T }
+
+// Says which of two channels tends to lead the other, or returns none if their signed area is zero.
+// Noise nearly always leaves some area, so set `noise` to ignore any that's no larger than that.
+//
+// This assumes that the channels rise and fall together. If one mirrors the other, negate it first.
+pub fn Polyline.lead(self, a: Int, b: Int, noise: T = T.whole(0)) -> Lead<T>? fails Problem {
+  if not noise.is_real() or T.whole(0).exceeds(noise) { fail :bad_noise }
+
+  area = @signed_area(a, b)
+  if area.exceeds(noise) { return Lead { leader: a, follower: b, area } }
+  if area.negated().exceeds(noise) { return Lead { leader: b, follower: a, area: area.negated() } }
+  none
+}

@@ -1,3 +1,7 @@
+import math { tau }
+import ./fraction { Fraction }
+import ./model { Steps }
+
 test "points and interleaved samples make the same path" {
   path = Polyline<F64>.new([[0.0, 1.0], [2.0, 3.0], [4.0, 5.0]])
   expect path.channels == 2 and path.point_count() == 3
@@ -18,4 +22,100 @@ test "bad samples are refused with a reason" {
   expect Polyline<F64>.from_samples([1.0], each(0, -1)) fails :no_channels
   expect Polyline<F64>.from_samples([1.0, 2.0, 3.0], 2) fails :uneven_point(1)
   expect Polyline<F64>.from_samples([1.0], Int.max_value()) fails :uneven_point(0)
+}
+
+test "the channel that moves first leads" {
+  corner = Polyline<F64>.new([[0.0, 0.0], [2.0, 0.0], [2.0, 3.0]])
+  expect corner.signed_area(0, 1) == 3.0 and corner.signed_area(1, 0) == -3.0
+  expect corner.lead(0, 1) == Lead { leader: 0, follower: 1, area: 3.0 }
+  expect corner.lead(1, 0) == corner.lead(0, 1)
+  expect corner.lead(1, 1) is none
+}
+
+test "a wave leads its delayed copy, unless the copy is negated" {
+  waves = Polyline<F64>.new(List.filled_by(201, i => {
+    time = tau * F64(i) / 50.0
+    [(time - 0.3).sin(), time.sin(), -(time - 0.3).sin()].list()
+  }))
+
+  expect waves.lead(0, 1)?.leader == 1
+  expect waves.lead(1, 2)?.leader == 2
+  expect waves.lead(0, 2) is none
+}
+
+test "a figure of eight, a segment and a point have no lead" {
+  eight = model.whole_points([[0, 0], [1, 1], [1, 0], [0, 1], [0, 0]])
+  expect Polyline<Fraction>.new(eight[..each(1, 2, 5)]).lead(0, 1) is none
+}
+
+type Channel = Int where 0 <= it <= 2
+
+test "a lead follows the area in the signature" (steps: Steps, a: Channel, b: Channel) {
+  points = model.walk([Fraction(7), Fraction(-1, 3), Fraction(2)], steps)
+  path = Polyline<Fraction>.new(points)
+  area =
+    model.iterated_integral(points, [a, b]).sub(model.iterated_integral(points, [b, a])).div_int(2)
+  expect path.signed_area(a, b) == area
+  expect path.lead(a, b) == match area.numerator.sign() {
+    1 => some(Lead { leader: a, follower: b, area })
+    -1 => some(Lead { leader: b, follower: a, area: area.neg() })
+    else => none
+  }
+}
+
+test "rounding doesn't invent a lead" {
+  // This path retraces itself, though rounding leaves some area in its signature.
+  there: List<List<F64>> = [[0.1, 0.7], [0.35, 0.2], [1.3, 0.9], [0.6, 2.3]]
+  points = there + there.reversed()
+  signature = model.float_signature(points, 2)
+  expect signature.term([0, 1]) != signature.term([1, 0])
+  expect Polyline<F64>.new(points).lead(0, 1) is none
+}
+
+test "rounding doesn't hide a lead far from the origin" {
+  far = each(1e15, -1e15)
+  corner = Polyline<F64>.new([[far, far], [far + 1.0, far], [far + 1.0, far + 1.0]])
+  expect corner.lead(0, 1) == Lead { leader: 0, follower: 1, area: 0.5 }
+}
+
+test "products may overflow if the area doesn't" {
+  expect Polyline<F64>.new([[1e300, 1e300], [-1e300, -1e300], [0.0, 0.0]]).lead(0, 1) is none
+  expect Polyline<F64>.new([[0.0, 0.0], [1e300, 0.0], [1e300, 1e300]]).lead(0, 1) fails :overflow
+}
+
+test "an area that's too small for a float gives no lead" {
+  expect Polyline<F64>.new([[0.0, 0.0], [1e-200, 0.0], [1e-200, 1e-200]]).lead(0, 1) is none
+}
+
+test "a straight line has no lead at any scale" {
+  scale = 1.0.ldexp(each(-1074, -545, -540, -538, -520, -490, 0, 510, 1000))
+  line =
+    [1.0, 2.0, 4.0, 7.0, 12.0, 13.0, 29.0].map(t => [t * scale, (3.0 * t + 5.0) * scale].list())
+  expect Polyline<F64>.new(line).lead(0, 1) is none
+}
+
+test "a float area is the exact one, rounded" (first: [i32; 6], rest: List<[i32; 2]>) {
+  scale = each(-1060, -530, -490, 0, 485, 510, 990)
+  numbers = first.list() + rest.flat_map(point => point.list())
+  samples = numbers.map(n => (F64(n) / 7.0).ldexp(scale))
+  exact = Polyline<Fraction>.from_samples(samples.filter_map(x => Fraction.from_float(x)), 2)
+  path = Polyline<F64>.from_samples(samples, 2)
+  match exact.signed_area(0, 1).mul(Fraction(2)).to_float() {
+    some(twice) => expect path.signed_area(0, 1) == twice / 2.0
+    none => expect path.signed_area(0, 1) fails :overflow
+  }
+}
+
+test "an area within the noise gives no lead" {
+  corner = Polyline<F64>.new([[0.0, 0.0], [2.0, 0.0], [2.0, 3.0]])
+  (a, b) = each((0, 1), (1, 0))
+  expect corner.lead(a, b, noise: 2.9)?.leader == 0
+  expect corner.lead(a, b, noise: 3.0) is none
+  expect corner.lead(a, b, noise: each(-1.0, F64.nan(), F64.infinity())) fails :bad_noise
+}
+
+test "a channel that isn't there is refused" {
+  path = Polyline<F64>.new([[0.0, 0.0]])
+  expect path.lead(0, 2) fails :no_such_channel(2)
+  expect path.lead(-1, 0) fails :no_such_channel(-1)
 }

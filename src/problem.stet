@@ -7,6 +7,9 @@ pub type Problem =
   // The number at this position is an infinity or a NaN. In a path, it's the point's position.
   | not_finite(Int)
   | no_depth
+  | no_such_channel(Int)
+  // The noise level for a lead is negative, infinite or a NaN.
+  | bad_noise
   // No list could hold a signature with this many channels and this depth.
   | too_many_terms
   // Two signatures differ in their number of channels or their depth.
@@ -22,9 +25,11 @@ pub Problem is Shown {
       :uneven_point(at) => "point {at} doesn't have one coordinate for each channel"
       :not_finite(at) => "there's an infinity or a NaN at position {at}"
       :no_depth => "the depth has to be at least 1"
+      :no_such_channel(channel) => "the path has no channel {channel}"
+      :bad_noise => "the noise level has to be a finite number that isn't negative"
       :too_many_terms => "a signature of that depth has more terms than a list can hold"
       :different_shapes => "the signatures need the same number of channels and the same depth"
-      :overflow => "a term is too large for a float: scale the path down, or use fractions"
+      :overflow => "the answer is too large for a float: scale the path down, or use fractions"
     }
   }
 }

@@ -1,6 +1,6 @@
 // The numbers that a path's coordinates can be: F64 for speed, or Fraction for exact answers.
 
-import math
+import ./exact_dot { exact_dot }
 import ./fraction { Fraction }
 
 pub trait Scalar: Owned + Copy + Equal {
@@ -17,8 +17,8 @@ pub trait Scalar: Owned + Copy + Equal {
   // False for an infinity or a NaN.
   is_real(self) -> Bool uses nothing
 
-  // Returns the sum of a[i] * b[i]. Only the total may be rounded, so that products which cancel
-  // give exactly zero.
+  // Returns the sum of a[i] * b[i], for items that are real. Only the total may be rounded, so that
+  // products which cancel give exactly zero.
   dot(a: [Self], b: [Self]) -> Self uses nothing
     require a.size == b.size
 }
@@ -33,7 +33,7 @@ pub F64 is Scalar {
   fn over(self, divisor: Int) -> F64 { self / F64(divisor) }
   fn exceeds(self, other: F64) -> Bool { self > other }
   fn is_real(self) -> Bool { @is_finite() }
-  fn dot(a: [F64], b: [F64]) -> F64 { math.exact_dot(a, b) }
+  fn dot(a: [F64], b: [F64]) -> F64 { exact_dot(a, b) }
 }
 
 pub Fraction is Scalar {

@@ -1,0 +1,42 @@
+// Sums of products of floats that are rounded just once, over the whole range of finite floats.
+
+import big { Integer }
+import math
+
+// math.exact_dot may round a product that's below 1e-291, and takes one that overflows as infinite.
+const smallest_exact_product = 1e-290
+
+// Returns the float that's nearest to the sum of a[i] * b[i], or one that isn't finite if the sum
+// is too large. The items have to be finite.
+pub fn exact_dot(a: [F64], b: [F64]) -> F64 {
+  require a.size == b.size
+
+  for i, x in a {
+    is_exact =
+      x == 0.0 or b[i] == 0.0 or smallest_exact_product <= (x * b[i]).abs() <= F64.max_value()
+    if not is_exact { return dot_by_integers(a, b) }
+  }
+
+  math.exact_dot(a, b)
+}
+
+// Every finite float is a whole number of units of 2^-unit_bits.
+const unit_bits = 1126
+
+fn dot_by_integers(a: [F64], b: [F64]) -> F64 {
+  var total = Integer.from_int(0)
+  for i, x in a {
+    (x_digits, x_shift) = in_units(x)
+    (y_digits, y_shift) = in_units(b[i])
+    total = total.add(Integer.from_i128(i128(x_digits) * y_digits).shl(x_shift + y_shift))
+  }
+
+  total.divide_to_float(Integer.from_int(1).shl(2 * unit_bits)) else F64.nan()
+}
+
+// Returns (digits, shift), where x is digits * 2^shift units.
+fn in_units(x: F64) -> (Int, Size) {
+  (mantissa, exponent) = x.frexp()
+  digits = mantissa.ldexp(53).to_int() else panic("the items of a dot product are finite")
+  (digits, exponent - 53 + unit_bits)
+}
