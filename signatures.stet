@@ -11,6 +11,7 @@ import ./src/tensor
 
 pub type Polyline<T: Scalar> = polyline.Polyline<T>
 pub type Signature<T: Scalar> = signature.Signature<T>
+pub type LogSignature<T: Scalar> = signature.LogSignature<T>
 pub type Lead<T: Scalar> = polyline.Lead<T>
 pub type Fraction = fraction.Fraction
 pub type Problem = problem.Problem

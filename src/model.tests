@@ -87,3 +87,25 @@ pub fn iterated_integral(points: Points, word: [Int]) -> Fraction {
 
   so_far[word.size]
 }
+
+// The logarithm is x - x^2/2 + x^3/3 - …, where x is the signature without its empty word.
+pub fn log_term(points: Points, word: [Int]) -> Fraction {
+  var total = Fraction(0)
+  for n in 1..=word.size {
+    total = total.add(power_term(points, word, n).mul(Fraction((-1).pow(n + 1), n)))
+  }
+
+  total
+}
+
+// A word's term in x^n adds up the ways to cut it into n words that aren't empty.
+fn power_term(points: Points, word: [Int], n: Int) -> Fraction {
+  if n == 1 { return iterated_integral(points, word) }
+  var total = Fraction(0)
+  for cut in 1..word.size {
+    head = iterated_integral(points, word[..cut])
+    total = total.add(head.mul(power_term(points, word[cut..], n - 1)))
+  }
+
+  total
+}

@@ -1,3 +1,6 @@
+part log_signature
+
+import ./lyndon
 import ./polyline { Polyline }
 import ./problem { Problem }
 import ./scalar { Scalar }

@@ -128,3 +128,22 @@ test "a join that overflows is refused" {
   expect far.join(far) fails :overflow
   expect far.without_beginning(far.reversed()) fails :overflow
 }
+
+test "the logarithm of right and then up is the Baker-Campbell-Hausdorff series" {
+  log = exact_signature(model.whole_points([[0, 0], [1, 0], [1, 1]]), 4).log()
+  expect log.words()[2..]
+    == [[0, 1], [0, 0, 1], [0, 1, 1], [0, 0, 0, 1], [0, 0, 1, 1], [0, 1, 1, 1]]
+  expect "{log.terms}" == "[1, 1, 1/2, 1/12, 1/12, 0, 1/24, 0]"
+}
+
+test "a segment's logarithm is just its movement" {
+  log = exact_signature(model.whole_points([[1, 1], [4, -6]]), 7).log()
+  expect log.terms == [Fraction(3), Fraction(-7)].list() + List.filled(39, Fraction(0))
+}
+
+test "the logarithm matches its series" (steps: Steps, channels: Channels, depth: Depth) {
+  points = walk(origin(channels), steps)
+  log = exact_signature(points, depth).log()
+  expect log.terms == log.words().map(word => model.log_term(points, word))
+  expect model.are_near(float_signature(points.map(model.to_floats), depth).log().terms, log.terms)
+}

@@ -66,6 +66,36 @@ simd fn product_level<T: Scalar>(left: Tensor<T>, right: Tensor<T>, k: Int) -> L
   level
 }
 
+// Returns the logarithm of a tensor 1 + x, which is x (1 + x (-1/2 + x (1/3 + …))). A bracket is
+// only worked out to the depth that can reach the result.
+pub fn Tensor.log(self) -> Tensor<T> {
+  var levels = List<List<T>>()
+  for n in reverse 0..=@depth() {
+    coefficient = if n == 0 {
+      T.whole(0)
+    } else {
+      T.whole(if n % 2 == 1 { 1 } else { -1 }).over(n)
+    }
+
+    levels = @horner_step(coefficient, levels)
+  }
+
+  Tensor { channels: @channels, levels }
+}
+
+// Returns constant + x * inner, to one more level than `inner` has, where x is this tensor without
+// its level 0.
+simd fn Tensor.horner_step(self, take constant: T, inner: [List<T>]) -> List<List<T>> {
+  var levels: List<List<T>> = [[constant]]
+  for k in 1..=inner.size {
+    var level = List.filled(@levels[k].size, T.whole(0))
+    for cut in 1..=k { add_outer(edit level, @levels[cut], inner[k - cut]) }
+    levels.push(level)
+  }
+
+  levels
+}
+
 // Reverses each word, and negates the terms of those with an odd number of letters. For a
 // signature that gives the inverse, and nothing is rounded.
 pub fn Tensor.antipode(self) -> Tensor<T> {
