@@ -13,13 +13,36 @@ LogSignature is Equal
 
 pub fn Signature.log(self) -> LogSignature<T> fails Problem {
   full = @tensor.log()
-  terms = lyndon.words(@channels(), @depth()).map(word => {
-    full.term(word) else panic("a Lyndon word is one of the signature's words")
-  })
-
+  terms = lyndon.words(@channels(), @depth()).map(word => lyndon_term(full, word))
   if not terms.all(x => x.is_real()) { fail :overflow }
   LogSignature { channels: @channels(), depth: @depth(), terms }
 }
 
 // Returns the word that each term belongs to, such as [0], [1], [0, 1], [0, 0, 1], [0, 1, 1].
 pub fn LogSignature.words(self) -> List<List<Int>> { lyndon.words(@channels, @depth) }
+
+// Restores a logarithm from its terms. Any numbers will do, as long as there's one for each word.
+pub fn LogSignature.new(channels: Int, depth: Int, take terms: List<T>) -> LogSignature<T>
+    fails Problem {
+  _ = tensor.term_count(channels, depth)
+  expected = lyndon.count(channels, depth)
+  if terms.size != expected { fail :expected_terms(expected) }
+  if terms.find_where(x => not x.is_real()) is some(at) { fail :not_finite(at) }
+  LogSignature { channels, depth, terms }
+}
+
+// Returns the signature that has this logarithm.
+pub fn LogSignature.exp(self) -> Signature<T> fails Problem {
+  // The whole logarithm is a sum of brackets. Each is added in the amount that puts its own word's
+  // term right, which can't disturb an earlier word. Level 0 plays no part.
+  var full = Tensor<T>.one(@channels, @depth)
+  lyndon.each_bracket(@channels, @depth, (index, word, expansion) => {
+    full.add_words(word.size, expansion, @terms[index].minus(lyndon_term(full, word)))
+  })
+
+  checked(full.exp())
+}
+
+fn lyndon_term<T: Scalar>(full: Tensor<T>, word: [Int]) -> T {
+  full.term(word) else panic("a Lyndon word is one of the signature's words")
+}

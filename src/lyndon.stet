@@ -18,3 +18,63 @@ pub fn words(channels: Int, depth: Int) -> List<List<Int>> {
   found.sort_by_int(each => each.size)
   found
 }
+
+// Returns the size of `words(channels, depth)` without listing them, so channels^depth has to fit
+// in an Int. Each word of n letters is a rotation of a Lyndon word, repeated a whole number of
+// times.
+pub fn count(channels: Int, depth: Int) -> Int {
+  require channels >= 1, depth >= 1
+
+  if channels == 1 { return 1 }
+  var by_length = List.filled(depth + 1, 0)
+  for n in 1..=depth {
+    var aperiodic = channels.pow(n)
+    for period in 1..n {
+      if n % period == 0 { aperiodic -= period * by_length[period] }
+    }
+
+    by_length[n] = aperiodic / n
+  }
+
+  by_length.sum()
+}
+
+// A sum of words of one length, as pairs of a word's position in its level and its multiple.
+pub type Expansion = List<(Int, Int)>
+
+// Calls `visit` with the index of each of `words(channels, depth)`, the word, and its standard
+// bracket multiplied out. For example, 001 has the bracket [0, [0, 1]], which is 001 - 2 *
+// 010 + 100. A bracket always has its own word once, and its other words come later in dictionary
+// order.
+pub fn each_bracket(channels: Int, depth: Int, visit: fn(Int, [Int], Expansion)) {
+  var shorter = Map<List<Int>, Expansion>()
+  for index, word in words(channels, depth) {
+    expansion = bracket(word, channels, shorter)
+    visit(index, word, expansion)
+    if word.size < depth { shorter[word] = expansion }
+  }
+}
+
+// The standard bracket cuts a word before its longest proper suffix that's a Lyndon word.
+fn bracket(word: [Int], channels: Int, shorter: Map<List<Int>, Expansion>) -> Expansion {
+  for cut in 1..word.size {
+    right = shorter.get(word[cut..]) else continue
+    left = shorter.get(word[..cut]) else panic("both standard factors are Lyndon words")
+    return commutator(left, channels.pow(cut), right, channels.pow(word.size - cut))
+  }
+
+  [(word[0], 1)]
+}
+
+// Returns left * right - right * left. Each comes with the size of its level.
+fn commutator(left: Expansion, left_size: Int, right: Expansion, right_size: Int) -> Expansion {
+  var total = Map<Int, Int>()
+  for (u, m) in left {
+    for (v, n) in right {
+      total.get_or_insert(u * right_size + v, 0) += m * n
+      total.get_or_insert(v * left_size + u, 0) -= m * n
+    }
+  }
+
+  total.filter_map((position, multiple) => if multiple == 0 { none } else { (position, multiple) })
+}

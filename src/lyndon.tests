@@ -12,3 +12,19 @@ test "Lyndon words come before all their rotations" (channels: Channels, depth: 
     is_first
   })
 }
+
+test "the count is the number of words" {
+  (channels, depth) = (each(1..=4), each(1..=8))
+  expect count(channels, depth) == words(channels, depth).size
+}
+
+test "a bracket begins with its own word" {
+  each_bracket(2, 10, (_, word, expansion) => {
+    var position = 0
+    for letter in word { position = 2 * position + letter }
+    expect expansion.min() == (position, 1)
+    if word == [0, 0, 1] {
+      expect expansion.sorted() == [(0b001, 1), (0b010, -2), (0b100, 1)]
+    }
+  })
+}

@@ -14,6 +14,8 @@ pub type Problem =
   | too_many_terms
   // Two signatures differ in their number of channels or their depth.
   | different_shapes
+  // A logarithm with these channels and this depth has to have this many terms.
+  | expected_terms(Int)
   // A float in the answer, or on the way to it, is too large.
   | overflow
 
@@ -29,6 +31,7 @@ pub Problem is Shown {
       :bad_noise => "the noise level has to be a finite number that isn't negative"
       :too_many_terms => "a signature of that depth has more terms than a list can hold"
       :different_shapes => "the signatures need the same number of channels and the same depth"
+      :expected_terms(count) => "that logarithm needs {count.with_noun("term", "terms")}"
       :overflow => "the answer is too large for a float: scale the path down, or use fractions"
     }
   }

@@ -147,3 +147,35 @@ test "the logarithm matches its series" (steps: Steps, channels: Channels, depth
   expect log.terms == log.words().map(word => model.log_term(points, word))
   expect model.are_near(float_signature(points.map(model.to_floats), depth).log().terms, log.terms)
 }
+
+test "the logarithm loses nothing" (steps: Steps, channels: Channels, depth: Depth) {
+  signature = exact_signature(walk(origin(channels), steps), depth)
+  expect LogSignature<Fraction>.new(channels, depth, signature.log().terms).exp() == signature
+}
+
+test "a deep logarithm loses nothing" {
+  (channels, depth) = each((1, 12), (2, 9), (3, 6), (5, 4))
+  points = List.filled_by(5, i => List.filled_by(channels, c => Fraction((i * i + c * i) % 7, 4)))
+  signature = exact_signature(points, depth)
+  expect signature.log().exp() == signature
+
+  floats = float_signature(points.map(model.to_floats), depth)
+  expect model.are_near(floats.log().exp().terms(), signature.terms())
+}
+
+test "any terms are the logarithm of a signature" (numbers: [model.Numerator; 14]) {
+  log = LogSignature<Fraction>.new(2, 5, numbers.map(n => Fraction(n, 2)))
+  signature = log.exp()
+  expect signature.log() == log
+  expect signature.join(signature.reversed()) == Signature<Fraction>.identity(2, 5)
+  expect signature.reversed().log().terms == log.terms.map(x => x.neg())
+}
+
+test "bad terms for a logarithm are refused" {
+  expect LogSignature<F64>.new(2, 2, [1.0, 2.0]) fails :expected_terms(3)
+  expect LogSignature<F64>.new(2, 40, []) fails :expected_terms(56_466_147_791)
+  expect LogSignature<F64>.new(2, 2, [1.0, F64.nan(), 3.0]) fails :not_finite(1)
+  expect LogSignature<F64>.new(0, 2, []) fails :no_channels
+  expect LogSignature<F64>.new(2, 64, []) fails :too_many_terms
+  expect LogSignature<F64>.new(1, 2, [1e200]).exp() fails :overflow
+}

@@ -43,6 +43,14 @@ pub fn Tensor.term(self, word: [Int]) -> T? {
   level[position]
 }
 
+// Adds `amount` times a sum of words, each of which has `length` letters.
+pub fn Tensor.add_words(edit self, length: Int, words: [(Int, Int)], amount: T) {
+  edit level = @levels[length]
+  for (position, multiple) in words {
+    level[position] = level[position].plus(amount.times(T.whole(multiple)))
+  }
+}
+
 pub fn Tensor.is_finite(self) -> Bool { @levels.all(level => level.all(x => x.is_real())) }
 
 pub fn Tensor.has_shape_of(self, other: Tensor<T>) -> Bool {
@@ -78,6 +86,17 @@ pub fn Tensor.log(self) -> Tensor<T> {
     }
 
     levels = @horner_step(coefficient, levels)
+  }
+
+  Tensor { channels: @channels, levels }
+}
+
+// Returns the exponential of x, which is 1 + x (1 + x/2 (1 + x/3 (1 + …))). Here x is this tensor
+// without its level 0.
+pub fn Tensor.exp(self) -> Tensor<T> {
+  var levels: List<List<T>> = [[T.whole(1)]]
+  for n in reverse 1..=@depth() {
+    levels = @horner_step(T.whole(1), levels.map(level => level.map(x => x.over(n))))
   }
 
   Tensor { channels: @channels, levels }
