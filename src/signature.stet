@@ -54,6 +54,23 @@ pub fn Signature.without_beginning(self, beginning: Signature<T>) -> Signature<T
   beginning.reversed().join(self)
 }
 
+// Returns the sum of the squared differences of the terms, for comparing paths by shape. A term of
+// k letters grows with the kth power of the path's size, so scale the paths alike first.
+pub fn Signature.squared_distance(self, other: Signature<T>) -> T fails Problem {
+  if not @tensor.has_shape_of(other.tensor) { fail :different_shapes }
+
+  var total = T.whole(0)
+  for k, level in @tensor.levels {
+    for position, x in level {
+      gap = x.minus(other.tensor.levels[k][position])
+      total = total.plus(gap.times(gap))
+    }
+  }
+
+  if not total.is_real() { fail :overflow }
+  total
+}
+
 // An infinity or a NaN spoils every sum and product that it enters, so one test at the end will do.
 fn checked<T: Scalar>(take tensor: Tensor<T>) -> Signature<T> fails Problem {
   if not tensor.is_finite() { fail :overflow }

@@ -115,18 +115,27 @@ test "the order of a join matters" {
   expect right.join(up).term([0, 1]) == 1.0 and up.join(right).term([0, 1]) == 0.0
 }
 
+test "the distance tells apart paths that have the same ends" {
+  right_first = float_signature([[0.0, 0.0], [2.0, 0.0], [2.0, 3.0]], 2)
+  up_first = float_signature([[0.0, 0.0], [0.0, 3.0], [2.0, 3.0]], 2)
+  expect right_first.squared_distance(up_first) == 72.0
+  expect right_first.squared_distance(right_first) == 0.0
+}
+
 test "signatures of different shapes are refused" {
   // Two channels at depth 2 have six terms, as do the first two of these.
   (channels, depth) = each((6, 1), (1, 6), (2, 3), (3, 2))
   other = Signature<F64>.identity(channels, depth)
   expect Signature<F64>.identity(2, 2).join(other) fails :different_shapes
   expect Signature<F64>.identity(2, 2).without_beginning(other) fails :different_shapes
+  expect Signature<F64>.identity(2, 2).squared_distance(other) fails :different_shapes
 }
 
-test "a join that overflows is refused" {
+test "a join or a distance that overflows is refused" {
   far = float_signature([[0.0], [1e308]], 1)
   expect far.join(far) fails :overflow
   expect far.without_beginning(far.reversed()) fails :overflow
+  expect far.squared_distance(far.reversed()) fails :overflow
 }
 
 test "the logarithm of right and then up is the Baker-Campbell-Hausdorff series" {
