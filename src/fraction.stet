@@ -84,6 +84,31 @@ pub fn Fraction.is_less(self, other: Fraction) -> Bool {
   @numerator.mul(other.denominator).compare(other.numerator.mul(@denominator)) < 0
 }
 
+// Returns the sum of a[i] * b[i].
+pub fn dot(a: [Fraction], b: [Fraction]) -> Fraction {
+  require a.size == b.size
+
+  claim result.is_ratio(dot_ratio(a, b, a.size).top, dot_ratio(a, b, a.size).bottom)
+
+  var total = Fraction(0)
+  for i, x in a {
+    invariant total.is_ratio(dot_ratio(a, b, i).top, dot_ratio(a, b, i).bottom)
+
+    term = x.mul(b[i])
+    sum = total.add(term)
+    proof equal_parts_give_equal_sums(
+      ratio_of(total),
+      dot_ratio(a, b, i),
+      ratio_of(term),
+      product(x, b[i]),
+      ratio_of(sum),
+    )
+    total = sum
+  }
+
+  total
+}
+
 // A fraction prints as "-3/4", or as "5" if it's whole.
 pub Fraction is Shown {
   fn text(self) -> Text {
@@ -108,4 +133,51 @@ fn quotient(multiple: Integer, divisor: Integer) -> Integer {
   division = multiple.div_rem_truncated(divisor) else panic("a common divisor is never zero")
   if not division.remainder.is_zero() { panic("a common divisor leaves no remainder") }
   division.quotient
+}
+
+// A fraction for claims, with the textbook formulas and no reducing.
+pub spec data Ratio { top: Int, bottom: Int }
+
+pub spec fn ratio_of(x: Fraction) -> Ratio { Ratio { top: x.top(), bottom: x.bottom() } }
+
+pub spec fn Ratio.equals(self, other: Ratio) -> Bool { @top * other.bottom == other.top * @bottom }
+
+pub spec fn Ratio.plus(self, other: Ratio) -> Ratio {
+  Ratio { top: @top * other.bottom + other.top * @bottom, bottom: @bottom * other.bottom }
+}
+
+pub spec fn Ratio.minus(self, other: Ratio) -> Ratio {
+  @plus(Ratio { top: -other.top, bottom: other.bottom })
+}
+
+pub spec fn product(x: Fraction, y: Fraction) -> Ratio {
+  Ratio { top: x.top() * y.top(), bottom: x.bottom() * y.bottom() }
+}
+
+// The sum of the first n products.
+pub spec fn dot_ratio(a: [Fraction], b: [Fraction], n: Int) -> Ratio {
+  require 0 <= n <= a.size, a.size == b.size
+
+  claim result.bottom > 0
+
+  if n == 0 { return Ratio { top: 0, bottom: 1 } }
+  dot_ratio(a, b, n - 1).plus(product(a[n - 1], b[n - 1]))
+}
+
+pub proof fn equality_carries_over(a: Ratio, b: Ratio, c: Ratio) {
+  require a.equals(b), b.equals(c), b.bottom > 0
+
+  claim a.equals(c)
+
+  prove a.top * c.bottom * b.bottom == c.top * a.bottom * b.bottom
+}
+
+proof fn equal_parts_give_equal_sums(a: Ratio, same_a: Ratio, b: Ratio, same_b: Ratio, sum: Ratio) {
+  require a.equals(same_a), b.equals(same_b), sum.equals(a.plus(b)), a.bottom > 0, b.bottom > 0
+
+  claim sum.equals(same_a.plus(same_b))
+
+  prove a.plus(b).equals(same_a.plus(same_b))
+
+  equality_carries_over(sum, a.plus(b), same_a.plus(same_b))
 }

@@ -16,6 +16,15 @@ pub fn Polyline.new(points: [List<T>]) -> Polyline<T> fails Problem {
 
 // Makes a path from an interleaved recording, such as x, y, x, y for two channels.
 pub fn Polyline.from_samples(take samples: List<T>, channels: Int) -> Polyline<T> fails Problem {
+  claim succeeds
+    == (channels >= 1
+      and (old samples).size > 0
+      and (old samples).size % channels == 0
+      and (old samples).all(x => x.is_real()))
+  claim if succeeds {
+    result.channels == channels and identical(result.samples, old samples)
+  }
+
   if channels < 1 { fail :no_channels }
   if samples.is_empty() { fail :no_points }
   if samples.size % channels != 0 { fail :uneven_point(samples.size / channels) }
@@ -30,25 +39,37 @@ pub fn Polyline.point_count(self) -> Int { @samples.size / @channels }
 //
 // With floats, the area is worked out exactly before it's rounded, so it never has the wrong sign.
 pub fn Polyline.signed_area(self, x: Int, y: Int) -> T fails Problem {
+  claim if succeeds { result.is_real() }
+
   if not (0 <= x < @channels) { fail :no_such_channel(x) }
   if not (0 <= y < @channels) { fail :no_such_channel(y) }
 
-  // This is the shoelace formula, with two products for each point. Subtracting coordinates first
-  // would halve the work, but would round.
-  products = 2 * @point_count()
-  across = List.filled_by(products, k => @coordinate(k / 2, x))
-  up = List.filled_by(products, k => {
-    if k % 2 == 0 { @coordinate(k / 2 + 1, y) } else { @coordinate(k / 2 - 1, y).negated() }
-  })
-
+  (across, up) = shoelace_factors(self, x, y)
   area = T.dot(across, up).over(2)
   if not area.is_real() { fail :overflow }
   area
 }
 
-// The points are taken as a ring, so the first comes after the last.
+// Twice the signed area is the sum of x[i] * y[i + 1] - x[i] * y[i - 1], with the points taken as a
+// ring. This returns the two factors of each product. Subtracting first would halve the work, but
+// would round.
+pub fn shoelace_factors<T: Scalar>(path: Polyline<T>, x: Int, y: Int) -> (List<T>, List<T>) {
+  count = path.point_count()
+  across = List.filled_by(2 * count, k => path.coordinate(k / 2, x))
+  up = List.filled_by(2 * count, k => {
+    i = k / 2
+    if k % 2 == 0 {
+      path.coordinate(if i == count - 1 { 0 } else { i + 1 }, y)
+    } else {
+      path.coordinate(if i == 0 { count - 1 } else { i - 1 }, y).negated()
+    }
+  })
+
+  (across, up)
+}
+
 fn Polyline.coordinate(self, point: Int, channel: Int) -> T {
-  @samples[point.floor_mod(@point_count()) * @channels + channel]
+  @samples[point * @channels + channel]
 }
 
 // One channel tends to move before another. The area is the signed area of the leader against the
@@ -60,9 +81,17 @@ pub data Lead<T: Scalar> { leader: Int, follower: Int, area: T }
 //
 // This assumes that the channels rise and fall together. If one mirrors the other, negate it first.
 pub fn Polyline.lead(self, a: Int, b: Int, noise: T = T.whole(0)) -> Lead<T>? fails Problem {
-  if not noise.is_real() or T.whole(0).exceeds(noise) { fail :bad_noise }
+  claim if succeeds {
+    noise.is_real()
+      and not T.whole(0).exceeds(noise)
+      and identical(result, lead_for(@signed_area(a, b), a, b, noise))
+  }
 
-  area = @signed_area(a, b)
+  if not noise.is_real() or T.whole(0).exceeds(noise) { fail :bad_noise }
+  lead_for(@signed_area(a, b), a, b, noise)
+}
+
+pub fn lead_for<T: Scalar>(area: T, a: Int, b: Int, noise: T) -> Lead<T>? {
   if area.exceeds(noise) { return Lead { leader: a, follower: b, area } }
   if area.negated().exceeds(noise) { return Lead { leader: b, follower: a, area: area.negated() } }
   none

@@ -6,7 +6,10 @@ import ./fraction { Fraction }
 pub trait Scalar: Owned + Copy + Equal {
   whole(n: Int) -> Self uses nothing
   plus(self, other: Self) -> Self uses nothing
+
   negated(self) -> Self uses nothing
+    claim result.is_real() == @is_real()
+
   times(self, other: Self) -> Self uses nothing
 
   over(self, divisor: Int) -> Self uses nothing
@@ -44,10 +47,5 @@ pub Fraction is Scalar {
   fn over(self, divisor: Int) -> Fraction { @div_int(divisor) }
   fn exceeds(self, other: Fraction) -> Bool { other.is_less(self) }
   fn is_real(self) -> Bool { true }
-
-  fn dot(a: [Fraction], b: [Fraction]) -> Fraction {
-    var total = Fraction(0)
-    for i, x in a { total = total.add(x.mul(b[i])) }
-    total
-  }
+  fn dot(a: [Fraction], b: [Fraction]) -> Fraction { fraction.dot(a, b) }
 }

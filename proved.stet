@@ -1,0 +1,169 @@
+// What's proved about leads, for each of the two scalars. The package's users can't import this.
+
+import ./src/fraction { Fraction, Ratio, dot_ratio, product, ratio_of }
+import ./src/polyline { Lead, Polyline, lead_for, shoelace_factors }
+
+// With fractions, the signed area is exactly the shoelace sum.
+pub fn exact_area(path: Polyline<Fraction>, x: Int, y: Int) -> Fraction {
+  require 0 <= x < path.channels, 0 <= y < path.channels
+
+  spec twice = shoelace(path, x, y, path.samples.size / path.channels)
+
+  claim succeeds and result.is_ratio(twice.top, 2 * twice.bottom)
+  claim succeeds and result == path.signed_area(x, y)
+
+  area = path.signed_area(x, y)
+  (across, up) = shoelace_factors(path, x, y)
+  proof dot_is_shoelace(path, x, y, across, up, path.samples.size / path.channels)
+  sum = fraction.dot(across, up)
+  prove area == sum.div_int(2)
+  proof fraction.equality_carries_over(
+    ratio_of(area),
+    Ratio { top: sum.top(), bottom: 2 * sum.bottom() },
+    Ratio { top: twice.top, bottom: 2 * twice.bottom },
+  )
+  area
+}
+
+// With fractions, the answer follows the path's true area.
+pub fn exact_lead(path: Polyline<Fraction>, a: Int, b: Int, noise: Fraction) -> Lead<Fraction>? {
+  spec twice = shoelace(path, a, b, path.samples.size / path.channels)
+
+  claim succeeds == (0 <= a < path.channels and 0 <= b < path.channels and noise.top() >= 0)
+
+  // No lead is invented, and the leader is never the wrong one.
+  claim if succeeds and result is some(lead) {
+    twice.top != 0 and (lead.leader, lead.follower) == if twice.top > 0 { (a, b) } else { (b, a) }
+  }
+
+  // Its area is the true one.
+  claim if succeeds and result is some(lead) {
+    lead.area.is_ratio(twice.top.abs(), 2 * twice.bottom)
+  }
+
+  // No lead is missed.
+  claim if succeeds {
+    (result is not none) == (twice.top.abs() * noise.bottom() > 2 * noise.top() * twice.bottom)
+  }
+
+  lead = path.lead(a, b, noise)
+  area = exact_area(path, a, b)
+  proof exact_decision(area, twice, a, b, noise, lead)
+  lead
+}
+
+// With floats, the answer follows `signed_area`, whose rounding is only tested.
+pub fn float_lead(path: Polyline<F64>, a: Int, b: Int, noise: F64) -> Lead<F64>? {
+  claim if succeeds { follows_area(result, path.signed_area(a, b), a, b, noise) }
+
+  lead = path.lead(a, b, noise)
+  area = path.signed_area(a, b)
+  proof float_decision(area, a, b, noise)
+  lead
+}
+
+// Whether the answer is the right one for this area. A lead needs an area that's above the noise.
+spec fn follows_area(answer: Lead<F64>?, area: F64, a: Int, b: Int, noise: F64) -> Bool {
+  lead = answer else return -noise <= area <= noise
+  (area > noise >= 0.0 and lead.leader == a and lead.follower == b and lead.area == area)
+    or (-area > noise >= 0.0 and lead.leader == b and lead.follower == a and lead.area == -area)
+}
+
+// The sum of x[i] * y[i + 1] - x[i] * y[i - 1] over the first n points, taken as a ring. Over all
+// of them, that's twice the signed area.
+spec fn shoelace(path: Polyline<Fraction>, x: Int, y: Int, n: Int) -> Ratio {
+  require 0 <= x < path.channels, 0 <= y < path.channels, n <= path.samples.size / path.channels
+
+  claim result.bottom > 0
+
+  if n <= 0 { return Ratio { top: 0, bottom: 1 } }
+  last = path.samples.size / path.channels - 1
+  i = n - 1
+  next = if i == last { 0 } else { i + 1 }
+  previous = if i == 0 { last } else { i - 1 }
+  across = path.samples[i * path.channels + x]
+  shoelace(path, x, y, i)
+    .plus(product(across, path.samples[next * path.channels + y]))
+    .minus(product(across, path.samples[previous * path.channels + y]))
+}
+
+// The rest of this file is lemmas for the claims above.
+
+proof fn dot_is_shoelace(
+  path: Polyline<Fraction>,
+  x: Int,
+  y: Int,
+  across: [Fraction],
+  up: [Fraction],
+  n: Int,
+) {
+  spec count = path.samples.size / path.channels
+
+  require 0 <= x < path.channels, 0 <= y < path.channels, 0 <= n <= count
+  require across.size == 2 * count, up.size == 2 * count
+  require every i in 0..count {
+    across[2 * i] == path.samples[i * path.channels + x]
+      and across[2 * i + 1] == across[2 * i]
+      and up[2 * i] == path.samples[(if i == count - 1 { 0 } else { i + 1 }) * path.channels + y]
+      and up[2 * i + 1].top()
+        == -path.samples[(if i == 0 { count - 1 } else { i - 1 }) * path.channels + y].top()
+      and up[2 * i + 1].bottom()
+        == path.samples[(if i == 0 { count - 1 } else { i - 1 }) * path.channels + y].bottom()
+  }
+
+  claim dot_ratio(across, up, 2 * n) == shoelace(path, x, y, n)
+
+  if n > 0 {
+    dot_is_shoelace(path, x, y, across, up, n - 1)
+    unfold dot_ratio(across, up, 2 * n) 2
+  }
+}
+
+proof fn compares_alike(a: Ratio, b: Ratio, limit: Ratio) {
+  require a.equals(b), a.bottom > 0, b.bottom > 0
+
+  claim (a.top > 0) == (b.top > 0) and (a.top < 0) == (b.top < 0)
+  claim (a.top * limit.bottom > limit.top * a.bottom)
+    == (b.top * limit.bottom > limit.top * b.bottom)
+  claim (-a.top * limit.bottom > limit.top * a.bottom)
+    == (-b.top * limit.bottom > limit.top * b.bottom)
+
+  prove (a.top * limit.bottom - limit.top * a.bottom) * b.bottom
+    == (b.top * limit.bottom - limit.top * b.bottom) * a.bottom
+  prove (a.top * limit.bottom + limit.top * a.bottom) * b.bottom
+    == (b.top * limit.bottom + limit.top * b.bottom) * a.bottom
+}
+
+proof fn exact_decision(
+  area: Fraction,
+  twice: Ratio,
+  a: Int,
+  b: Int,
+  noise: Fraction,
+  answer: Lead<Fraction>?,
+) {
+  require area.is_ratio(twice.top, 2 * twice.bottom), twice.bottom > 0, noise.top() >= 0
+  require lead_for(area, a, b, noise) returns _, identical(lead_for(area, a, b, noise), answer)
+
+  claim if answer is some(lead) {
+    twice.top != 0
+      and (lead.leader, lead.follower) == (if twice.top > 0 { (a, b) } else { (b, a) })
+      and lead.area.is_ratio(twice.top.abs(), 2 * twice.bottom)
+  }
+
+  claim (answer is not none) == (twice.top.abs() * noise.bottom() > 2 * noise.top() * twice.bottom)
+
+  compares_alike(
+    ratio_of(area),
+    Ratio { top: twice.top, bottom: 2 * twice.bottom },
+    ratio_of(noise),
+  )
+}
+
+proof fn float_decision(area: F64, a: Int, b: Int, noise: F64) {
+  require area.is_finite(), noise.is_finite(), noise >= 0.0
+
+  claim follows_area(lead_for(area, a, b, noise), area, a, b, noise)
+
+  prove 0.0 - area == -area
+}
