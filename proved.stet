@@ -113,10 +113,7 @@ proof fn dot_is_shoelace(
 
   claim dot_ratio(across, up, 2 * n) == shoelace(path, x, y, n)
 
-  if n > 0 {
-    dot_is_shoelace(path, x, y, across, up, n - 1)
-    unfold dot_ratio(across, up, 2 * n) 2
-  }
+  if n > 0 { dot_is_shoelace(path, x, y, across, up, n - 1) }
 }
 
 proof fn compares_alike(a: Ratio, b: Ratio, limit: Ratio) {
@@ -127,11 +124,6 @@ proof fn compares_alike(a: Ratio, b: Ratio, limit: Ratio) {
     == (b.top * limit.bottom > limit.top * b.bottom)
   claim (-a.top * limit.bottom > limit.top * a.bottom)
     == (-b.top * limit.bottom > limit.top * b.bottom)
-
-  prove (a.top * limit.bottom - limit.top * a.bottom) * b.bottom
-    == (b.top * limit.bottom - limit.top * b.bottom) * a.bottom
-  prove (a.top * limit.bottom + limit.top * a.bottom) * b.bottom
-    == (b.top * limit.bottom + limit.top * b.bottom) * a.bottom
 }
 
 proof fn exact_decision(
@@ -164,6 +156,4 @@ proof fn float_decision(area: F64, a: Int, b: Int, noise: F64) {
   require area.is_finite(), noise.is_finite(), noise >= 0.0
 
   claim follows_area(lead_for(area, a, b, noise), area, a, b, noise)
-
-  prove 0.0 - area == -area
 }

@@ -92,6 +92,7 @@ pub fn dot(a: [Fraction], b: [Fraction]) -> Fraction {
 
   var total = Fraction(0)
   for i, x in a {
+    // The running total is reduced and the claim's isn't, but they have the same value.
     invariant total.is_ratio(dot_ratio(a, b, i).top, dot_ratio(a, b, i).bottom)
 
     term = x.mul(b[i])
@@ -168,16 +169,10 @@ pub proof fn equality_carries_over(a: Ratio, b: Ratio, c: Ratio) {
   require a.equals(b), b.equals(c), b.bottom > 0
 
   claim a.equals(c)
-
-  prove a.top * c.bottom * b.bottom == c.top * a.bottom * b.bottom
 }
 
 proof fn equal_parts_give_equal_sums(a: Ratio, same_a: Ratio, b: Ratio, same_b: Ratio, sum: Ratio) {
   require a.equals(same_a), b.equals(same_b), sum.equals(a.plus(b)), a.bottom > 0, b.bottom > 0
 
   claim sum.equals(same_a.plus(same_b))
-
-  prove a.plus(b).equals(same_a.plus(same_b))
-
-  equality_carries_over(sum, a.plus(b), same_a.plus(same_b))
 }
