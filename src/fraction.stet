@@ -27,6 +27,15 @@ pub fn Fraction.new(numerator: Int, denominator: Int = 1) -> Fraction {
   reduced(Integer.from_int(numerator), Integer.from_int(denominator))
 }
 
+// Makes a fraction from parts of any size, or returns none unless the denominator is above zero.
+pub fn Fraction.from_integers(numerator: Integer, denominator: Integer) -> Fraction? {
+  claim (result is not none) == (denominator.value() > 0)
+  claim if result is some(made) { made.is_ratio(numerator.value(), denominator.value()) }
+
+  if denominator.compare(Integer.from_int(0)) <= 0 { return none }
+  reduced(numerator, denominator)
+}
+
 // Returns exactly the number that a float holds, or none for an infinity or a NaN. The float 0.1
 // isn't quite a tenth, so write that as `Fraction(1, 10)`.
 pub fn Fraction.from_float(x: F64) -> Fraction? {

@@ -13,6 +13,12 @@ test "a fraction can outgrow an Int and a float" {
   expect power.to_float() is none
 }
 
+test "a large fraction can be restored from its parts" {
+  large = Fraction(Int.max_value(), 3).mul(Fraction(-5, Int.max_value() - 1)).div_int(1 << 62)
+  expect Fraction.from_integers(large.numerator.mul_int(6), large.denominator.mul_int(6)) == large
+  expect Fraction.from_integers(large.numerator, Integer.from_int(each(0, -1))) is none
+}
+
 type Positive = Int where it > 0
 
 test "equal values are ==, however they were reached" (a: Int, b: Positive, c: Int, d: Positive) {
