@@ -11,6 +11,7 @@ pub type LogSignature<T: Scalar> {
 
 LogSignature is Equal
 
+// Returns the compact logarithm, which is the tensor logarithm's terms at the Lyndon words.
 pub fn Signature.log(self) -> LogSignature<T> fails Problem {
   full = @tensor.log()
   terms = lyndon.words(@channels(), @depth()).map(word => lyndon_term(full, word))
@@ -32,6 +33,9 @@ pub fn LogSignature.new(channels: Int, depth: Int, take terms: List<T>) -> LogSi
 }
 
 // Returns the signature that has this logarithm.
+//
+// Beyond a depth of about 10, the signature is very sensitive to these terms, and rounding them to
+// floats spoils it. At depth 16, its top levels can be wholly wrong. Use fractions there.
 pub fn LogSignature.exp(self) -> Signature<T> fails Problem {
   // The whole logarithm is a sum of brackets. Each is added in the amount that puts its own word's
   // term right, which can't disturb an earlier word. Level 0 plays no part.

@@ -91,6 +91,7 @@ pub fn Polyline.lead(self, a: Int, b: Int, noise: T = T.whole(0)) -> Lead<T>? fa
   lead_for(@signed_area(a, b), a, b, noise)
 }
 
+// Decides the lead, given the signed area of channel a against channel b.
 pub fn lead_for<T: Scalar>(area: T, a: Int, b: Int, noise: T) -> Lead<T>? {
   if area.exceeds(noise) { return Lead { leader: a, follower: b, area } }
   if area.negated().exceeds(noise) { return Lead { leader: b, follower: a, area: area.negated() } }

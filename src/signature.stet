@@ -18,6 +18,7 @@ pub fn Signature.identity(channels: Int, depth: Int) -> Signature<T> fails Probl
   checked(Tensor<T>.one(channels, depth))
 }
 
+// Returns a path's signature, with a term for each word of up to `depth` letters.
 pub fn Signature.of(path: Polyline<T>, depth: Int) -> Signature<T> fails Problem {
   var tensor = Tensor<T>.one(path.channels, depth)
   tensor.prepend_path(path.samples)
