@@ -17,6 +17,16 @@ test "bad points are refused with a reason" {
   expect Polyline<F64>.new([[0.0, 0.0], [1.0, 1.0], [2.0, bad]]) fails :not_finite(2)
 }
 
+// With twice as many coordinates, the samples would still make a whole number of points.
+test "a point with too few or too many coordinates is refused, wherever it is" {
+  at = each(1..=3)
+  var points = List.filled(4, [0.0, 0.0].list())
+  points[at] = List.filled(each(0, 1, 3, 4), 1.0)
+  expect Polyline<F64>.new(points) fails :uneven_point(at)
+}
+
+expect Polyline<F64>.new([[0.0, 0.0], [1.0, 2.0, 3.0, 4.0]]) fails :uneven_point(1)
+
 test "bad samples are refused with a reason" {
   expect Polyline<F64>.from_samples([], 2) fails :no_points
   expect Polyline<F64>.from_samples([1.0], each(0, -1)) fails :no_channels

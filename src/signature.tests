@@ -182,9 +182,16 @@ test "any terms are the logarithm of a signature" (numbers: [model.Numerator; 14
 
 test "bad terms for a logarithm are refused" {
   expect LogSignature<F64>.new(2, 2, [1.0, 2.0]) fails :expected_terms(3)
+  expect LogSignature<F64>.new(2, 2, List.filled(each(4, 6), 1.0)) fails :expected_terms(3)
   expect LogSignature<F64>.new(2, 40, []) fails :expected_terms(56_466_147_791)
   expect LogSignature<F64>.new(2, 2, [1.0, F64.nan(), 3.0]) fails :not_finite(1)
   expect LogSignature<F64>.new(0, 2, []) fails :no_channels
   expect LogSignature<F64>.new(2, 64, []) fails :too_many_terms
   expect LogSignature<F64>.new(1, 2, [1e200]).exp() fails :overflow
+}
+
+test "a logarithm that overflows is refused" {
+  // The top terms are 1e309 / 6, which fits, but the logarithm's series needs 1e309 / 4.
+  far = float_signature([[0.0, 0.0], [1e103, 1e103]], 3)
+  expect far.log() fails :overflow
 }
