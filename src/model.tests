@@ -88,6 +88,16 @@ pub fn iterated_integral(points: Points, word: [Int]) -> Fraction {
   so_far[word.size]
 }
 
+pub fn squared_distance(a: Points, b: Points, depth: Int) -> Fraction {
+  var total = Fraction(0)
+  for word in all_words(a[0].size, depth) {
+    gap = iterated_integral(a, word).sub(iterated_integral(b, word))
+    total = total.add(gap.mul(gap))
+  }
+
+  total
+}
+
 // The logarithm is x - x^2/2 + x^3/3 - …, where x is the signature without its empty word.
 pub fn log_term(points: Points, word: [Int]) -> Fraction {
   var total = Fraction(0)

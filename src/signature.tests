@@ -122,6 +122,48 @@ test "the distance tells apart paths that have the same ends" {
   expect right_first.squared_distance(right_first) == 0.0
 }
 
+test "the distance counts every level" {
+  // The terms are 2, 2, 4/3 and 2/3, against -1, 1/2, -1/6 and 1/24.
+  forward = exact_signature(model.whole_points([[0], [2]]), 4)
+  back = exact_signature(model.whole_points([[0], [-1]]), 4)
+  expect forward.squared_distance(back) == Fraction(9 * 64 + 9 * 16 + 9 * 16 + 25, 64)
+}
+
+test "the distance matches the model" (
+  first: Steps,
+  second: Steps,
+  channels: Channels,
+  depth: Depth,
+) {
+  (a, b) = (walk(origin(channels), first), walk(origin(channels), second))
+  expected = model.squared_distance(a, b, depth)
+  expect exact_signature(a, depth).squared_distance(exact_signature(b, depth)) == expected
+
+  floats = float_signature(a.map(model.to_floats), depth)
+  distance = floats.squared_distance(float_signature(b.map(model.to_floats), depth))
+  expect model.are_near([distance], [expected])
+}
+
+test "the laws and the distance hold for deep and wide signatures" {
+  (channels, depth) = each((1, 25), (2, 7), (4, 5), (9, 3), (33, 2))
+  points = List.filled_by(5, i => List.filled_by(channels, c => Fraction((i * i + c * i) % 7, 4)))
+  whole = exact_signature(points, depth)
+  beginning = exact_signature(points[..3].list(), depth)
+  rest = exact_signature(points[2..].list(), depth)
+  expect beginning.join(rest) == whole and whole.without_beginning(beginning) == rest
+  expect whole.reversed() == exact_signature(points.reversed(), depth)
+  expect whole.join(whole.reversed()) == Signature<Fraction>.identity(channels, depth)
+  expect whole.squared_distance(rest) == model.squared_distance(points, points[2..].list(), depth)
+
+  var finer = copy points
+  finer.insert(1, points[1].map(x => x.div_int(3)))  // The first point is the origin.
+  expect exact_signature(finer, depth) == whole
+
+  floats = float_signature(points[..3].map(model.to_floats), depth)
+    .join(float_signature(points[2..].map(model.to_floats), depth))
+  expect model.are_near(floats.reversed().terms(), whole.reversed().terms())
+}
+
 test "signatures of different shapes are refused" {
   // Two channels at depth 2 have six terms, as do the first two of these.
   (channels, depth) = each((6, 1), (1, 6), (2, 3), (3, 2))
