@@ -3,6 +3,7 @@
 // The claims compare fractions by cross-multiplying, since a/b = c/d means that a*d = c*b.
 
 import big { Integer }
+import ./divisor { greatest_common }
 
 // A fraction that never rounds or overflows. It's kept in lowest terms, so `==` compares values.
 pub type Fraction { pub readonly numerator: Integer, pub readonly denominator: Integer }
@@ -131,7 +132,7 @@ fn reduced(numerator: Integer, denominator: Integer) -> Fraction {
 
   claim result.is_ratio(numerator.value(), denominator.value())
 
-  common = numerator.magnitude.gcd(denominator.magnitude).to_integer()
+  common = greatest_common(numerator.magnitude, denominator.magnitude).to_integer()
   if common.to_int() == 1 { return Fraction { numerator, denominator } }
   Fraction { numerator: quotient(numerator, common), denominator: quotient(denominator, common) }
 }
