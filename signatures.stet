@@ -5,6 +5,7 @@ pub module
 import ./src/fraction
 import ./src/polyline
 import ./src/problem
+import ./src/rational
 import ./src/scalar
 import ./src/signature
 import ./src/tensor
@@ -16,6 +17,9 @@ pub type Lead<T: Scalar> = polyline.Lead<T>
 pub type Fraction = fraction.Fraction
 pub type Problem = problem.Problem
 pub trait Scalar = scalar.Scalar
+
+// The number that an exact scalar stands for. It's only for claims.
+pub type Rational = rational.Rational
 
 // Returns how many terms a signature has. That grows quickly with the depth, so check it first if
 // the sizes come from outside.

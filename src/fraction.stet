@@ -3,16 +3,27 @@
 // The claims compare fractions by cross-multiplying, since a/b = c/d means that a*d = c*b.
 
 import big { Integer }
-import ./divisor { greatest_common }
+import ./divisor { gcd, greatest_common }
+import ./rational { Rational }
 
 // A fraction that never rounds or overflows. It's kept in lowest terms, so `==` compares values.
 pub type Fraction { pub readonly numerator: Integer, pub readonly denominator: Integer }
-  claim @bottom() > 0
+  claim @bottom() > 0 and gcd(@top(), @bottom()) == 1
 
 Fraction is Equal
 
 pub spec fn Fraction.top(self) -> Int { @numerator.value() }
 pub spec fn Fraction.bottom(self) -> Int { @denominator.value() }
+
+pub spec fn Fraction.value(self) -> Rational {
+  opaque
+
+  claim result.top == @top() and result.bottom == @bottom()
+
+  number = Rational(@top(), @bottom())
+  proof rational.lowest_terms_are_unique(number.top, number.bottom, @top(), @bottom())
+  number
+}
 
 // Whether this fraction has the value top/bottom.
 pub spec fn Fraction.is_ratio(self, top: Int, bottom: Int) -> Bool {
@@ -24,6 +35,7 @@ pub fn Fraction.new(numerator: Int, denominator: Int = 1) -> Fraction {
   require denominator > 0
 
   claim result.is_ratio(numerator, denominator)
+  claim result.value() == Rational(numerator, denominator)
 
   reduced(Integer.from_int(numerator), Integer.from_int(denominator))
 }
@@ -54,6 +66,7 @@ pub fn Fraction.add(self, other: Fraction) -> Fraction {
     @top() * other.bottom() + other.top() * @bottom(),
     @bottom() * other.bottom(),
   )
+  claim result.value() == @value().plus(other.value())
 
   numerator = @numerator.mul(other.denominator).add(other.numerator.mul(@denominator))
   reduced(numerator, @denominator.mul(other.denominator))
@@ -70,12 +83,18 @@ pub fn Fraction.sub(self, other: Fraction) -> Fraction {
 
 pub fn Fraction.neg(self) -> Fraction {
   claim result.top() == -@top() and result.bottom() == @bottom()
+  claim result.value() == @value().negated() by {
+    rational.is_made_from(result.value(), -@top(), @bottom())
+  }
 
+  proof divisor.signs_are_ignored(@top(), @bottom())
+  proof divisor.signs_are_ignored(-@top(), @bottom())
   Fraction { numerator: @numerator.neg(), denominator: @denominator }
 }
 
 pub fn Fraction.mul(self, other: Fraction) -> Fraction {
   claim result.is_ratio(@top() * other.top(), @bottom() * other.bottom())
+  claim result.value() == @value().times(other.value())
 
   reduced(@numerator.mul(other.numerator), @denominator.mul(other.denominator))
 }
@@ -84,6 +103,7 @@ pub fn Fraction.div_int(self, divisor: Int) -> Fraction {
   require divisor > 0
 
   claim result.is_ratio(@top(), @bottom() * divisor)
+  claim result.value() == @value().over(divisor)
 
   reduced(@numerator, @denominator.mul_int(divisor))
 }
@@ -131,19 +151,37 @@ fn reduced(numerator: Integer, denominator: Integer) -> Fraction {
   proved require denominator.value() > 0
 
   claim result.is_ratio(numerator.value(), denominator.value())
+  claim result.value() == Rational(numerator.value(), denominator.value()) by {
+    rational.is_made_from(result.value(), numerator.value(), denominator.value())
+  }
 
   common = greatest_common(numerator.magnitude, denominator.magnitude).to_integer()
+  proof divisor.signs_are_ignored(numerator.value(), denominator.value())
   if common.to_int() == 1 { return Fraction { numerator, denominator } }
-  Fraction { numerator: quotient(numerator, common), denominator: quotient(denominator, common) }
+  (top, bottom) = (quotient(numerator, common), quotient(denominator, common))
+  proof divisor.factor_comes_out(top.value(), bottom.value(), common.value())
+  Fraction { numerator: top, denominator: bottom }
 }
 
-// The library's gcd isn't proved, so this checks that what it returned is a divisor.
 fn quotient(multiple: Integer, divisor: Integer) -> Integer {
   claim result.value() * divisor.value() == multiple.value()
 
   division = multiple.div_rem_truncated(divisor) else panic("a common divisor is never zero")
   if not division.remainder.is_zero() { panic("a common divisor leaves no remainder") }
   division.quotient
+}
+
+// Two fractions are `==` exactly when they're the same number.
+pub proof fn equals_by_value(a: Fraction, b: Fraction) {
+  claim (a == b) == a.is_ratio(b.top(), b.bottom())
+  claim (a == b) == (a.value() == b.value())
+
+  if a.is_ratio(b.top(), b.bottom()) {
+    rational.lowest_terms_are_unique(a.top(), a.bottom(), b.top(), b.bottom())
+  }
+
+  a.numerator.equals_by_value(b.numerator)
+  a.denominator.equals_by_value(b.denominator)
 }
 
 // A fraction for claims, with the textbook formulas and no reducing.

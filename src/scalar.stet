@@ -2,18 +2,30 @@
 
 import ./exact_dot { exact_dot }
 import ./fraction { Fraction }
+import ./rational { Rational }
 
 pub trait Scalar: Owned + Copy + Equal {
+  // A scalar that never rounds says so, and says which number each of its values is. These two are
+  // only for proofs, and the signatures' laws follow from the claims below.
+  spec is_exact() -> Bool { false }
+  spec exact(self) -> Rational { rational.whole(0) }
+
   whole(n: Int) -> Self uses nothing
+    claim if Self.is_exact() { result.exact() == rational.whole(n) }
+
   plus(self, other: Self) -> Self uses nothing
+    claim if Self.is_exact() { result.exact() == @exact().plus(other.exact()) }
 
   negated(self) -> Self uses nothing
     claim result.is_real() == @is_real()
+    claim if Self.is_exact() { result.exact() == @exact().negated() }
 
   times(self, other: Self) -> Self uses nothing
+    claim if Self.is_exact() { result.exact() == @exact().times(other.exact()) }
 
   over(self, divisor: Int) -> Self uses nothing
     require divisor > 0
+    claim if Self.is_exact() { result.exact() == @exact().over(divisor) }
 
   exceeds(self, other: Self) -> Bool uses nothing
 
@@ -40,6 +52,8 @@ pub F64 is Scalar {
 }
 
 pub Fraction is Scalar {
+  spec fn is_exact() -> Bool { true }
+  spec fn exact(self) -> Rational { @value() }
   fn whole(n: Int) -> Fraction { Fraction(n) }
   fn plus(self, other: Fraction) -> Fraction { @add(other) }
   fn negated(self) -> Fraction { @neg() }

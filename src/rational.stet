@@ -1,0 +1,60 @@
+// Rational numbers for claims. Each has just one form, so equal numbers are `==`, and a proof can
+// put one in place of the other.
+
+part proofs/rational
+
+import ./divisor { cofactors, gcd }
+
+pub spec type Rational { pub readonly top: Int, pub readonly bottom: Int }
+  claim @bottom > 0 and gcd(@top, @bottom) == 1
+
+// Returns the number top/bottom.
+pub spec fn Rational.new(top: Int, bottom: Int) -> Rational {
+  opaque
+
+  require bottom > 0
+
+  claim result.is_ratio(top, bottom)
+
+  (p, q) = cofactors(top, bottom)
+  proof divisor.factor_comes_out(p, q, gcd(top, bottom))
+  Rational { top: p, bottom: q }
+}
+
+pub spec fn Rational.is_ratio(self, top: Int, bottom: Int) -> Bool {
+  @top * bottom == top * @bottom
+}
+
+pub spec fn whole(n: Int) -> Rational {
+  opaque
+
+  Rational(n, 1)
+}
+
+pub spec fn Rational.plus(self, other: Rational) -> Rational {
+  opaque
+
+  Rational(@top * other.bottom + other.top * @bottom, @bottom * other.bottom)
+}
+
+pub spec fn Rational.times(self, other: Rational) -> Rational {
+  opaque
+
+  Rational(@top * other.top, @bottom * other.bottom)
+}
+
+pub spec fn Rational.negated(self) -> Rational {
+  opaque
+
+  Rational(-@top, @bottom)
+}
+
+pub spec fn Rational.minus(self, other: Rational) -> Rational { @plus(other.negated()) }
+
+pub spec fn Rational.over(self, n: Int) -> Rational {
+  opaque
+
+  require n > 0
+
+  Rational(@top, @bottom * n)
+}
