@@ -31,6 +31,7 @@ pub trait Scalar: Owned + Copy + Equal {
 
   // False for an infinity or a NaN.
   is_real(self) -> Bool uses nothing
+    claim if Self.is_exact() { result }
 
   // Returns the sum of a[i] * b[i], for items that are real. Only the total may be rounded, so that
   // products which cancel give exactly zero.

@@ -4,7 +4,8 @@ import ./lyndon
 import ./polyline { Polyline }
 import ./problem { Problem }
 import ./scalar { Scalar }
-import ./tensor { Tensor }
+import ./series { Step, steps_between }
+import ./tensor { Tensor, is_possible, points_in }
 
 // The iterated integrals of a path, up to some depth. It has one term for each word, which is a
 // list of 1 to `depth` channels.
@@ -13,13 +14,31 @@ pub type Signature<T: Scalar> { tensor: Tensor<T> }
 
 Signature is Equal
 
+// Whether this is the signature, at its depth, of the path that takes these steps. It says nothing
+// unless T is exact.
+internal spec fn Signature.is_of(self, steps: [Step]) -> Bool { @tensor.is_signature_of(steps) }
+
 // Returns the signature of a path that doesn't move.
 pub fn Signature.identity(channels: Int, depth: Int) -> Signature<T> fails Problem {
+  claim if T.is_exact() { succeeds == is_possible(channels, depth) }
+  claim if succeeds {
+    result.channels() == channels and result.depth() == depth and result.is_of([])
+  }
+
   checked(Tensor<T>.one(channels, depth))
 }
 
 // Returns a path's signature, with a term for each word of up to `depth` letters.
 pub fn Signature.of(path: Polyline<T>, depth: Int) -> Signature<T> fails Problem {
+  claim if T.is_exact() { succeeds == is_possible(path.channels, depth) }
+  claim if succeeds {
+    result.channels() == path.channels and result.depth() == depth
+  }
+
+  claim if succeeds {
+    result.is_of(steps_between(points_in(path.samples, path.channels)))
+  }
+
   var tensor = Tensor<T>.one(path.channels, depth)
   tensor.prepend_path(path.samples)
   checked(tensor)

@@ -7,13 +7,57 @@
 part proofs/tensor
 
 import ./problem { Problem }
+import ./rational { Rational }
 import ./scalar { Scalar }
+import ./series { Step, along, bracket, steps_between }
+import ./words { is_word, position_of, word_at }
 
 pub type Tensor<T: Scalar> { pub readonly channels: Int, pub readonly levels: List<List<T>> }
   claim @channels >= 1 and @levels.size >= 2 and has_level_sizes(@levels, @channels)
 
 spec fn has_level_sizes<T: Scalar>(levels: [List<T>], channels: Int) -> Bool {
   every k in 0..levels.size { levels[k].size == channels.power(k) }
+}
+
+// Whether each term is that of the path which takes these steps. Unless T is exact, this and the
+// other spec functions that compare terms say nothing about their values.
+pub spec fn Tensor.is_signature_of(self, steps: [Step]) -> Bool {
+  every k in 0..@levels.size { has_brackets(@levels[k], k, @channels, steps, 1) }
+}
+
+// Whether this is a level for words of `length` letters, and has each one's `bracket`.
+pub spec fn has_brackets<T: Scalar>(
+  level: [T],
+  length: Int,
+  channels: Int,
+  steps: [Step],
+  n: Int,
+) -> Bool {
+  opaque
+
+  claim if result { level.size == channels.power(length) }
+
+  channels >= 1 and n >= 1 and level.size == channels.power(length) and every position, x in level {
+    if T.is_exact() {
+      x.exact() == bracket(steps, word_at(position, length, channels), n)
+    }
+  }
+}
+
+// Returns the points of an interleaved recording.
+pub spec fn points_in<T: Scalar>(samples: [T], channels: Int) -> [List<Rational>] {
+  opaque
+
+  require channels >= 1
+
+  claim result.size == samples.size / channels
+  claim every i in 0..result.size { result[i].size == channels }
+  claim every i in 0..result.size {
+    every c in 0..channels { result[i][c] == samples[i * channels + c].exact() }
+  }
+
+  range_list(0, samples.size / channels)
+    .map(i => range_list(0, channels).map(c => samples[i * channels + c].exact()))
 }
 
 // The number of words that have 1 to `depth` letters.
@@ -54,9 +98,11 @@ pub fn term_count(channels: Int, depth: Int) -> Size fails Problem {
 pub fn Tensor.one(channels: Int, depth: Int) -> Tensor<T> fails Problem {
   claim succeeds == is_possible(channels, depth)
   claim if succeeds { result.channels == channels and result.depth() == depth }
+  claim if succeeds { result.is_signature_of([]) }
 
   _ = term_count(channels, depth)
   levels = List.filled_by(depth + 1, k => List.filled(channels.pow(k), T.whole(Int(k == 0))))
+  prove every k in 0..depth + 1 { has_brackets(levels[k], k, channels, [], 1) }
   Tensor { channels, levels }
 }
 
@@ -64,10 +110,20 @@ pub fn Tensor.depth(self) -> Int { @levels.size - 1 }
 
 // Returns none if the word is too long, or has a letter that isn't a channel.
 pub fn Tensor.term(self, word: [Int]) -> T? {
+  claim (result is not none) == (word.size <= @depth() and is_word(word, @channels))
+  claim if result is some(x) {
+    identical(x, @levels[word.size][position_of(word, @channels)])
+  }
+
   level = try @levels.get(word.size)
   if not word.all(letter => 0 <= letter < @channels) { return none }
   var position = 0
-  for letter in word { position = position * @channels + letter }
+  for at, letter in word {
+    invariant position == position_of(word[..at], @channels)
+
+    position = position * @channels + letter
+  }
+
   level[position]
 }
 
@@ -192,7 +248,11 @@ fn mirrored(position: Int, length: Int, channels: Int) -> Int {
 // A step v has the signature exp(v), so by Horner's rule level k of the product exp(v) S is
 // S[k] + v (S[k - 1] + v/2 (S[k - 2] + … + v/k S[0])).
 pub simd fn Tensor.prepend_path(edit self, samples: [T]) {
-  claim @has_shape_of(old self)
+  spec steps = steps_between(points_in(samples, old @channels))
+
+  proved require samples.size >= @channels, @is_signature_of([])
+
+  claim @has_shape_of(old self) and @is_signature_of(steps)
 
   channels = @channels
   depth = @depth()
@@ -202,28 +262,89 @@ pub simd fn Tensor.prepend_path(edit self, samples: [T]) {
   var partial = copy @levels[..depth]
 
   for point in reverse 1..samples.size / channels {
-    for channel in 0..channels {
-      at = point * channels + channel
-      step = samples[at].minus(samples[at - channels])
-      for n in 0..depth { shares[n][channel] = step.over(n + 1) }
+    invariant @levels.size == depth + 1 and has_brackets(partial[0], 0, channels, [], 1)
+    invariant shares.size == depth and every share in shares { share.size == channels }
+    invariant every k in 0..depth + 1 {
+      has_brackets(@levels[k], k, channels, steps[point - 1..], 1)
     }
 
-    // Each level is worked out from the old values of those below it, so the top one goes first.
-    for k in reverse 1..=depth {
-      for j in 1..k {
-        set_outer(edit partial[j], @levels[j], shares[k - j], partial[j - 1])
-      }
+    set_shares(edit shares, samples, point, channels)
+    prepend_step(edit @levels, edit partial, shares, channels, proof_only(steps[point - 1..]))
+  }
+}
 
-      add_outer(edit @levels[k], shares[0], partial[k - 1])
+// Sets shares[n] to v/(n + 1), where v is the step that ends at this point.
+inline fn set_shares<T: Scalar>(edit shares: [List<T>], samples: [T], point: Int, channels: Int) {
+  spec v = steps_between(points_in(samples, channels))[point - 1]
+
+  proved require channels >= 1, 1 <= point < samples.size / channels
+  proved require every share in shares { share.size == channels }
+
+  claim are_shares(shares, v, channels, channels)
+
+  for channel in 0..channels {
+    invariant are_shares(shares, v, channels, channel)
+
+    at = point * channels + channel
+    step = samples[at].minus(samples[at - channels])
+    prove if T.is_exact() { step.exact() == along(v, channel) }
+    for n in 0..shares.size {
+      invariant are_shares(shares, v, channels, channel)
+      invariant every m in 0..n { is_share(shares[m][channel], v, channel, m + 1) }
+
+      shares[n][channel] = step.over(n + 1)
     }
   }
+}
+
+// Takes the levels from the signature of steps[1..] to that of all the steps.
+inline fn prepend_step<T: Scalar>(
+  edit levels: [List<T>],
+  edit partial: [List<T>],
+  shares: [List<T>],
+  channels: Int,
+  steps: ProofOnly<List<Step>>,
+) {
+  proved require steps.size > 0, are_shares(shares, steps[0], channels, channels)
+  proved require partial.size > 0, has_brackets(partial[0], 0, channels, [], 1), levels.size > 0
+  proved require every k in 0..levels.size { has_brackets(levels[k], k, channels, steps[1..], 1) }
+
+  claim identical(partial[0], old partial[0])
+  claim every k in 0..levels.size { has_brackets(levels[k], k, channels, steps, 1) }
+
+  // Each level is worked out from the old values of those below it, so the top one goes first.
+  for k in reverse 1..levels.size {
+    invariant identical(partial[0], old partial[0])
+    invariant every j in 0..k { has_brackets(levels[j], j, channels, steps[1..], 1) }
+    invariant every j in k..levels.size { has_brackets(levels[j], j, channels, steps, 1) }
+
+    proof level_0_is_fixed(partial[0], channels, [], steps, k + 1)
+    for j in 1..k {
+      invariant identical(partial[0], old partial[0])
+      invariant has_brackets(partial[j - 1], j - 1, channels, steps, k - j + 2)
+
+      set_outer(edit partial[j], levels[j], shares[k - j], partial[j - 1])
+      proof next_bracket(partial[j], levels[j], shares[k - j], partial[j - 1], j, steps, k - j + 1)
+    }
+
+    spec before = levels[k]
+    add_outer(edit levels[k], shares[0], partial[k - 1])
+    proof next_bracket(levels[k], before, shares[0], partial[k - 1], k, steps, 1)
+  }
+
+  proof level_0_is_fixed(levels[0], channels, steps[1..], steps, 1)
 }
 
 // Adds left[u] * right[v] to the term of each word uv.
 inline fn add_outer<T: Scalar>(edit out: [T], left: [T], right: [T]) {
   require out.size == left.size * right.size
 
+  claim is_outer_sum(out, old out, left, right, out.size)
+
   for i, factor in left {
+    invariant is_outer_sum(out, old out, left, right, i * right.size)
+    invariant every at in i * right.size..out.size { identical(out[at], (old out)[at]) }
+
     edit row = out[i * right.size..(i + 1) * right.size]
     for j, x in right { row[j] = row[j].plus(factor.times(x)) }
   }
@@ -233,7 +354,11 @@ inline fn add_outer<T: Scalar>(edit out: [T], left: [T], right: [T]) {
 inline fn set_outer<T: Scalar>(edit out: [T], base: [T], left: [T], right: [T]) {
   require out.size == left.size * right.size, base.size == out.size
 
+  claim is_outer_sum(out, base, left, right, out.size)
+
   for i, factor in left {
+    invariant is_outer_sum(out, base, left, right, i * right.size)
+
     edit row = out[i * right.size..(i + 1) * right.size]
     base_row = base[i * right.size..(i + 1) * right.size]
     for j, x in right { row[j] = base_row[j].plus(factor.times(x)) }

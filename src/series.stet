@@ -1,0 +1,58 @@
+// What a signature's terms are, for claims. Here a path is a list of straight steps, a step has a
+// number for each channel, and there's no limit on the depth.
+
+import ./rational { Rational, whole }
+
+pub type Step = List<Rational>
+
+// Returns a word's term in the signature of the path that takes these steps.
+pub spec fn term(steps: [Step], word: [Int]) -> Rational { bracket(steps, word, 1) }
+
+// A step v has the signature exp(v). So if the later steps have the signature S, the term of the
+// word abc is S[abc] + v[a]/1 (S[bc] + v[b]/2 (S[c] + v[c]/3)). This is the bracket there that
+// divides by n.
+pub spec fn bracket(steps: [Step], word: [Int], n: Int) -> Rational {
+  opaque
+
+  require n >= 1
+  decreases steps.size + word.size
+
+  if word.size == 0 { return whole(1) }
+  if steps.size == 0 { return whole(0) }
+  bracket(steps[1..], word, 1)
+    .plus(along(steps[0], word[0]).over(n).times(bracket(steps, word[1..], n + 1)))
+}
+
+pub spec fn along(step: Step, channel: Int) -> Rational {
+  if 0 <= channel < step.size { step[channel] } else { whole(0) }
+}
+
+// Returns the steps from each point to the next.
+pub spec fn steps_between(points: [List<Rational>]) -> [Step] {
+  opaque
+
+  claim result.size == max(points.size - 1, 0)
+  claim every i in 0..result.size { result[i] == step_from(points[i], points[i + 1]) }
+
+  range_list(0, points.size - 1).map(i => step_from(points[i], points[i + 1]))
+}
+
+pub spec fn step_from(start: List<Rational>, end: List<Rational>) -> Step {
+  opaque
+
+  claim result.size == start.size
+  claim every c in 0..start.size { result[c] == along(end, c).minus(start[c]) }
+
+  range_list(0, start.size).map(c => along(end, c).minus(start[c]))
+}
+
+pub proof fn opens(steps: [Step], word: [Int], n: Int) {
+  require n >= 1
+
+  claim if word.size == 0 { bracket(steps, word, n) == whole(1) }
+  claim if word.size > 0 and steps.size == 0 { bracket(steps, word, n) == whole(0) }
+  claim if word.size > 0 and steps.size > 0 {
+    bracket(steps, word, n) == term(steps[1..], word)
+      .plus(along(steps[0], word[0]).over(n).times(bracket(steps, word[1..], n + 1)))
+  }
+}
