@@ -25,6 +25,14 @@ pub fn LogSignature.words(self) -> List<List<Int>> { lyndon.words(@channels, @de
 // Restores a logarithm from its terms. Any numbers will do, as long as there's one for each word.
 pub fn LogSignature.new(channels: Int, depth: Int, take terms: List<T>) -> LogSignature<T>
     fails Problem {
+  claim succeeds
+    == (is_possible(channels, depth)
+      and terms.size == lyndon.count(channels, depth)
+      and terms.all(x => x.is_real()))
+  claim if succeeds {
+    result.channels == channels and result.depth == depth and identical(result.terms, terms)
+  }
+
   _ = tensor.term_count(channels, depth)
   expected = lyndon.count(channels, depth)
   if terms.size != expected { fail :expected_terms(expected) }

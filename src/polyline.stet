@@ -9,9 +9,40 @@ pub type Polyline<T: Scalar> { pub readonly channels: Int, pub readonly samples:
 
 // Makes a path from its points, as in `Polyline<F64>.new([[0.0, 0.0], [1.0, 2.0]])`.
 pub fn Polyline.new(points: [List<T>]) -> Polyline<T> fails Problem {
+  claim succeeds == are_points(points)
+  claim if succeeds {
+    result.channels == points[0].size and result.has_points(points)
+  }
+
   first = points.first() else fail :no_points
   if points.find_where(point => point.size != first.size) is some(at) { fail :uneven_point(at) }
+  proof flattens_in_rows(points, first.size)
   Polyline<T>.from_samples(points.flat_map(point => point), first.size)
+}
+
+// Whether there's at least one point, and each has the same number of finite coordinates.
+internal spec fn are_points<T: Scalar>(points: [List<T>]) -> Bool {
+  points.size > 0
+    and points[0].size > 0
+    and every point in points { point.size == points[0].size and point.all(x => x.is_real()) }
+}
+
+internal spec fn Polyline.has_points(self, points: [List<T>]) -> Bool {
+  is_in_rows(@samples, points, @channels)
+}
+
+internal spec fn is_in_rows<T: Scalar>(samples: [T], points: [List<T>], channels: Int) -> Bool {
+  samples.size == points.size * channels and every i, point in points {
+    point.size == channels and every c, x in point { identical(samples[i * channels + c], x) }
+  }
+}
+
+proof fn flattens_in_rows<T: Scalar>(points: [List<T>], channels: Int) {
+  require every point in points { point.size == channels }
+
+  claim is_in_rows(points.flat_map(point => point), points, channels)
+
+  if points.size > 0 { flattens_in_rows(points[..points.size - 1], channels) }
 }
 
 // Makes a path from an interleaved recording, such as x, y, x, y for two channels.
