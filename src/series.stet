@@ -1,7 +1,9 @@
 // What a signature's terms are, for claims. Here a path is a list of straight steps, a step has a
 // number for each channel, and there's no limit on the depth.
 
-import ./rational { Rational, whole }
+part proofs/series
+
+import ./rational { Rational, distributes, products_regroup, sums_interleave, whole, zero_and_one }
 
 pub type Step = List<Rational>
 
@@ -44,15 +46,4 @@ pub spec fn step_from(start: List<Rational>, end: List<Rational>) -> Step {
   claim every c in 0..start.size { result[c] == along(end, c).minus(start[c]) }
 
   range_list(0, start.size).map(c => along(end, c).minus(start[c]))
-}
-
-pub proof fn opens(steps: [Step], word: [Int], n: Int) {
-  require n >= 1
-
-  claim if word.size == 0 { bracket(steps, word, n) == whole(1) }
-  claim if word.size > 0 and steps.size == 0 { bracket(steps, word, n) == whole(0) }
-  claim if word.size > 0 and steps.size > 0 {
-    bracket(steps, word, n) == term(steps[1..], word)
-      .plus(along(steps[0], word[0]).over(n).times(bracket(steps, word[1..], n + 1)))
-  }
 }

@@ -4,25 +4,21 @@ import ./lyndon
 import ./polyline { Polyline }
 import ./problem { Problem }
 import ./scalar { Scalar }
-import ./series { Step, steps_between }
+import ./series { steps_between }
 import ./tensor { Tensor, is_possible, points_in }
 
 // The iterated integrals of a path, up to some depth. It has one term for each word, which is a
 // list of 1 to `depth` channels.
-pub type Signature<T: Scalar> { tensor: Tensor<T> }
+pub type Signature<T: Scalar> { internal readonly tensor: Tensor<T> }
   claim @tensor.is_finite()
 
 Signature is Equal
-
-// Whether this is the signature, at its depth, of the path that takes these steps. It says nothing
-// unless T is exact.
-internal spec fn Signature.is_of(self, steps: [Step]) -> Bool { @tensor.is_signature_of(steps) }
 
 // Returns the signature of a path that doesn't move.
 pub fn Signature.identity(channels: Int, depth: Int) -> Signature<T> fails Problem {
   claim if T.is_exact() { succeeds == is_possible(channels, depth) }
   claim if succeeds {
-    result.channels() == channels and result.depth() == depth and result.is_of([])
+    result.channels() == channels and result.depth() == depth and result.tensor.is_signature_of([])
   }
 
   checked(Tensor<T>.one(channels, depth))
@@ -36,7 +32,7 @@ pub fn Signature.of(path: Polyline<T>, depth: Int) -> Signature<T> fails Problem
   }
 
   claim if succeeds {
-    result.is_of(steps_between(points_in(path.samples, path.channels)))
+    result.tensor.is_signature_of(steps_between(points_in(path.samples, path.channels)))
   }
 
   var tensor = Tensor<T>.one(path.channels, depth)
@@ -60,6 +56,9 @@ pub fn Signature.terms(self) -> List<T> { @tensor.levels[1..].flat_map(level => 
 // Returns the signature of this path followed by the next, which is the product of the two. A
 // signature doesn't record where its path was, so the next path starts where this one ends.
 pub fn Signature.join(self, next: Signature<T>) -> Signature<T> fails Problem {
+  claim if T.is_exact() { succeeds == @tensor.has_shape_of(next.tensor) }
+  claim if succeeds { result.tensor.is_product_of(@tensor, next.tensor) }
+
   if not @tensor.has_shape_of(next.tensor) { fail :different_shapes }
   checked(@tensor.times(next.tensor))
 }

@@ -147,21 +147,31 @@ pub fn Tensor.has_shape_of(self, other: Tensor<T>) -> Bool {
 pub fn Tensor.times(self, other: Tensor<T>) -> Tensor<T> {
   require @has_shape_of(other)
 
-  claim result.has_shape_of(self)
+  claim result.is_product_of(self, other)
 
   levels = List.filled_by(@levels.size, k => product_level(self, other, k))
   Tensor { channels: @channels, levels }
 }
 
 simd fn product_level<T: Scalar>(left: Tensor<T>, right: Tensor<T>, k: Int) -> List<T> {
-  claim result.size == left.channels.power(k)
+  proved require left.has_shape_of(right), 0 <= k < left.levels.size
+
+  claim has_products(result, left, right, k, k + 1)
 
   var level = List.filled(left.channels.pow(k), T.whole(0))
-  for cut in 0..=k {
+  for cut in 0..k + 1 {
+    invariant has_products(level, left, right, k, cut)
+
     add_outer(edit level, left.levels[cut], right.levels[k - cut])
   }
 
   level
+}
+
+pub spec fn Tensor.is_product_of(self, left: Tensor<T>, right: Tensor<T>) -> Bool {
+  @has_shape_of(left)
+    and @has_shape_of(right)
+    and every k, level in @levels { has_products(level, left, right, k, k + 1) }
 }
 
 // Returns the logarithm of a tensor 1 + x, which is x (1 + x (-1/2 + x (1/3 + …))). A bracket is

@@ -19,3 +19,107 @@ pub proof fn is_made_from(x: Rational, top: Int, bottom: Int) {
   made = Rational(top, bottom)
   lowest_terms_are_unique(x.top, x.bottom, made.top, made.bottom)
 }
+
+// Sums and products can be worked out from any form of their numbers.
+proof fn works_unreduced(x: Rational, a: Int, b: Int, y: Rational, c: Int, d: Int) {
+  require b > 0, d > 0, x.is_ratio(a, b), y.is_ratio(c, d)
+
+  claim x.plus(y).is_ratio(a * d + c * b, b * d)
+  claim x.times(y).is_ratio(a * c, b * d)
+}
+
+proof fn are_the_same(x: Rational, a: Int, b: Int, y: Rational, c: Int, d: Int) {
+  require b > 0, d > 0, x.is_ratio(a, b), y.is_ratio(c, d), a * d == c * b
+
+  claim x == y
+
+  lowest_terms_are_unique(x.top, x.bottom, y.top, y.bottom)
+}
+
+pub proof fn commutes(x: Rational, y: Rational) {
+  claim x.plus(y) == y.plus(x) and x.times(y) == y.times(x)
+}
+
+pub proof fn zero_and_one(x: Rational) {
+  claim x.plus(whole(0)) == x and whole(0).plus(x) == x
+  claim x.times(whole(0)) == whole(0) and whole(0).times(x) == whole(0)
+  claim x.times(whole(1)) == x and whole(1).times(x) == x
+
+  works_unreduced(x, x.top, x.bottom, whole(0), 0, 1)
+  works_unreduced(x, x.top, x.bottom, whole(1), 1, 1)
+  are_the_same(x.plus(whole(0)), x.top, x.bottom, x, x.top, x.bottom)
+  are_the_same(x.times(whole(0)), 0, 1, whole(0), 0, 1)
+  are_the_same(x.times(whole(1)), x.top, x.bottom, x, x.top, x.bottom)
+  commutes(x, whole(0))
+  commutes(x, whole(1))
+}
+
+pub proof fn sums_regroup(x: Rational, y: Rational, z: Rational) {
+  claim x.plus(y).plus(z) == x.plus(y.plus(z))
+
+  works_unreduced(
+    x.plus(y),
+    x.top * y.bottom + y.top * x.bottom,
+    x.bottom * y.bottom,
+    z,
+    z.top,
+    z.bottom,
+  )
+  works_unreduced(
+    x,
+    x.top,
+    x.bottom,
+    y.plus(z),
+    y.top * z.bottom + z.top * y.bottom,
+    y.bottom * z.bottom,
+  )
+  top = (x.top * y.bottom + y.top * x.bottom) * z.bottom + z.top * x.bottom * y.bottom
+  bottom = x.bottom * y.bottom * z.bottom
+  are_the_same(x.plus(y).plus(z), top, bottom, x.plus(y.plus(z)), top, bottom)
+}
+
+pub proof fn products_regroup(x: Rational, y: Rational, z: Rational) {
+  claim x.times(y).times(z) == x.times(y.times(z))
+
+  works_unreduced(x.times(y), x.top * y.top, x.bottom * y.bottom, z, z.top, z.bottom)
+  works_unreduced(x, x.top, x.bottom, y.times(z), y.top * z.top, y.bottom * z.bottom)
+  (top, bottom) = (x.top * y.top * z.top, x.bottom * y.bottom * z.bottom)
+  are_the_same(x.times(y).times(z), top, bottom, x.times(y.times(z)), top, bottom)
+}
+
+pub proof fn distributes(x: Rational, y: Rational, z: Rational) {
+  claim x.times(y.plus(z)) == x.times(y).plus(x.times(z))
+  claim y.plus(z).times(x) == y.times(x).plus(z.times(x))
+
+  (top, bottom) = (y.top * z.bottom + z.top * y.bottom, y.bottom * z.bottom)
+  works_unreduced(x, x.top, x.bottom, y.plus(z), top, bottom)
+  works_unreduced(
+    x.times(y),
+    x.top * y.top,
+    x.bottom * y.bottom,
+    x.times(z),
+    x.top * z.top,
+    x.bottom * z.bottom,
+  )
+  are_the_same(
+    x.times(y.plus(z)),
+    x.top * top,
+    x.bottom * bottom,
+    x.times(y).plus(x.times(z)),
+    x.top * top * x.bottom,
+    x.bottom * bottom * x.bottom,
+  )
+  commutes(x, y.plus(z))
+  commutes(x, y)
+  commutes(x, z)
+}
+
+pub proof fn sums_interleave(a: Rational, b: Rational, c: Rational, d: Rational) {
+  claim a.plus(b).plus(c.plus(d)) == a.plus(c).plus(b.plus(d))
+
+  sums_regroup(a, b, c.plus(d))
+  sums_regroup(b, c, d)
+  commutes(b, c)
+  sums_regroup(c, b, d)
+  sums_regroup(a, c, b.plus(d))
+}

@@ -79,3 +79,101 @@ proof fn next_bracket<T: Scalar>(
     series.opens(steps, word, n)
   }
 }
+
+// Whether this is level k of the product, counting only the first `cuts` ways to cut each word.
+pub spec fn has_products<T: Scalar>(
+  level: [T],
+  left: Tensor<T>,
+  right: Tensor<T>,
+  k: Int,
+  cuts: Int,
+) -> Bool {
+  require left.has_shape_of(right), 0 <= k < left.levels.size, cuts <= k + 1
+
+  level.size == left.channels.power(k)
+    and if T.is_exact() {
+      every at, x in level { x.exact() == product_term(left, right, k, at, cuts) }
+    }
+}
+
+pub spec fn product_term<T: Scalar>(
+  left: Tensor<T>,
+  right: Tensor<T>,
+  k: Int,
+  at: Int,
+  cuts: Int,
+) -> Rational {
+  require left.has_shape_of(right),
+    0 <= k < left.levels.size,
+    cuts <= k + 1,
+    0 <= at < left.channels.power(k)
+
+  if cuts <= 0 { return rational.whole(0) }
+  (heads, tails) = (left.levels[cuts - 1], right.levels[k - (cuts - 1)])
+  proof words.cuts_by_division(at, k, cuts - 1, left.channels)
+  product_term(left, right, k, at, cuts - 1)
+    .plus(heads[at / tails.size].exact().times(tails[at % tails.size].exact()))
+}
+
+// The product of two paths' signatures is the signature of one followed by the other.
+pub proof fn product_joins<T: Scalar>(
+  product: Tensor<T>,
+  left: Tensor<T>,
+  right: Tensor<T>,
+  first: [Step],
+  second: [Step],
+) {
+  require product.is_product_of(left, right),
+    left.is_signature_of(first),
+    right.is_signature_of(second)
+
+  claim product.is_signature_of(first + second)
+
+  prove every k, level in product.levels {
+    has_brackets(level, k, left.channels, first + second, 1)
+  } by {
+    if T.is_exact() {
+      prove every at, x in level {
+        x.exact() == bracket(first + second, word_at(at, k, left.channels), 1)
+      } by {
+        product_is_cut_sum(left, right, first, second, k, at, k + 1)
+        series.chen(first, second, word_at(at, k, left.channels), 1)
+      }
+    }
+  }
+}
+
+proof fn product_is_cut_sum<T: Scalar>(
+  left: Tensor<T>,
+  right: Tensor<T>,
+  first: [Step],
+  second: [Step],
+  k: Int,
+  at: Int,
+  cuts: Int,
+) {
+  require T.is_exact(),
+    left.has_shape_of(right),
+    left.is_signature_of(first),
+    right.is_signature_of(second)
+  require 0 <= k < left.levels.size, cuts <= k + 1, 0 <= at < left.channels.power(k)
+
+  claim product_term(left, right, k, at, cuts)
+    == series.cut_sum(first, second, word_at(at, k, left.channels), 1, cuts)
+
+  if cuts <= 0 { return }
+  product_is_cut_sum(left, right, first, second, k, at, cuts - 1)
+  words.cuts_by_division(at, k, cuts - 1, left.channels)
+  width = left.channels.power(k - (cuts - 1))
+  term_is_known(left, first, cuts - 1, at / width)
+  term_is_known(right, second, k - (cuts - 1), at % width)
+}
+
+pub proof fn term_is_known<T: Scalar>(signature: Tensor<T>, steps: [Step], k: Int, at: Int) {
+  require T.is_exact(), signature.is_signature_of(steps)
+  require 0 <= k < signature.levels.size, 0 <= at < signature.channels.power(k)
+
+  claim signature.levels[k][at].exact() == series.term(steps, word_at(at, k, signature.channels))
+
+  prove has_brackets(signature.levels[k], k, signature.channels, steps, 1)
+}

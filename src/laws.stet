@@ -1,0 +1,57 @@
+// The laws of signatures with exact fractions, for any points, channels and depth. Each function
+// makes the calls that a user would, and claims that their answers compare as the law says.
+
+part proofs/laws
+
+import ./fraction { Fraction }
+import ./polyline { Polyline, are_points }
+import ./problem { Problem }
+import ./rational { Rational }
+import ./series { Step, step_from, steps_between }
+import ./signature { Signature }
+import ./tensor { is_possible }
+
+pub type Point = List<Fraction>
+
+// Cut a path at any of its points. The product of the two parts' signatures is that of the whole.
+pub fn joined_paths_multiply(points: [Point], cut: Int, depth: Int) -> Bool fails Problem {
+  require 0 <= cut < points.size
+
+  claim if is_valid(points, depth) { succeeds and result }
+
+  whole = signature_of(points, depth)
+  first = signature_of(points[..cut + 1], depth)
+  second = signature_of(points[cut..], depth)
+  joined = first.join(second)
+  proof {
+    steps_split(points, cut)
+    tensor.product_joins(
+      joined.tensor,
+      first.tensor,
+      second.tensor,
+      steps_of(points[..cut + 1]),
+      steps_of(points[cut..]),
+    )
+    are_equal(joined, whole, steps_of(points))
+  }
+
+  joined == whole
+}
+
+// Whether the points make a path, and a list could hold its signature.
+spec fn is_valid(points: [Point], depth: Int) -> Bool {
+  are_points(points) and is_possible(points[0].size, depth)
+}
+
+fn signature_of(points: [Point], depth: Int) -> Signature<Fraction> fails Problem {
+  claim succeeds == is_valid(points, depth)
+  claim if succeeds {
+    result.channels() == points[0].size and result.depth() == depth
+  }
+
+  claim if succeeds { result.tensor.is_signature_of(steps_of(points)) }
+
+  path = Polyline<Fraction>.new(points)
+  proof keeps_points(path, points)
+  Signature.of(path, depth)
+}
