@@ -78,6 +78,8 @@ pub fn Fraction.sub(self, other: Fraction) -> Fraction {
     @bottom() * other.bottom(),
   )
 
+  claim result.value() == @value().minus(other.value())
+
   @add(other.neg())
 }
 

@@ -38,6 +38,29 @@ pub fn joined_paths_multiply(points: [Point], cut: Int, depth: Int) -> Bool fail
   joined == whole
 }
 
+// Add a point that's any share of the way along the segment that starts at points[at], or on its
+// line beyond either end. The signature stays the same, and so it does for any number of them.
+pub fn extra_point_changes_nothing(points: [Point], at: Int, share: Fraction, depth: Int) -> Bool
+    fails Problem {
+  require 0 <= at < points.size - 1
+
+  claim if is_valid(points, depth) { succeeds and result }
+
+  before = signature_of(points, depth)
+  (start, end) = (points[at], points[at + 1])
+  extra = List.filled_by(start.size, c => start[c].add(end[c].sub(start[c]).mul(share)))
+  var finer = copy points
+  finer.insert(at + 1, extra)
+  after = signature_of(finer, depth)
+  proof {
+    extra_point_is_alike(points, at, finer[at + 1], share.value(), finer)
+    tensor.is_also_of(after.tensor, steps_of(finer), steps_of(points))
+    are_equal(after, before, steps_of(points))
+  }
+
+  after == before
+}
+
 // Whether the points make a path, and a list could hold its signature.
 spec fn is_valid(points: [Point], depth: Int) -> Bool {
   are_points(points) and is_possible(points[0].size, depth)

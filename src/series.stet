@@ -1,14 +1,26 @@
 // What a signature's terms are, for claims. Here a path is a list of straight steps, a step has a
 // number for each channel, and there's no limit on the depth.
 
-part proofs/series
+part proofs/series, proofs/straight
 
-import ./rational { Rational, distributes, products_regroup, sums_interleave, whole, zero_and_one }
+import ./rational {
+  Rational, commutes, distributes, divides, divisor_comes_out, factors_swap, products_regroup,
+  sums_interleave, whole, zero_and_one,
+}
 
 pub type Step = List<Rational>
 
 // Returns a word's term in the signature of the path that takes these steps.
 pub spec fn term(steps: [Step], word: [Int]) -> Rational { bracket(steps, word, 1) }
+
+spec data Word { letters: List<Int> }
+
+// Whether two paths have the same signature, to every depth.
+pub spec fn are_alike(a: [Step], b: [Step]) -> Bool {
+  opaque
+
+  every word: Word { term(a, word.letters) == term(b, word.letters) }
+}
 
 // A step v has the signature exp(v). So if the later steps have the signature S, the term of the
 // word abc is S[abc] + v[a]/1 (S[bc] + v[b]/2 (S[c] + v[c]/3)). This is the bracket there that

@@ -51,3 +51,60 @@ proof fn levels_are_equal(a: [Fraction], b: [Fraction], k: Int, channels: Int, s
 
   prove every i in 0..a.size { a[i] == b[i] } by { fraction.equals_by_value(a[i], b[i]) }
 }
+
+proof fn extra_point_is_alike(
+  points: [Point],
+  at: Int,
+  extra: Point,
+  share: Rational,
+  finer: [Point],
+) {
+  spec start = values_of(points[at])
+  spec end = values_of(points[at + 1])
+
+  require 0 <= at < points.size - 1, extra.size == start.size, end.size == start.size
+  require every c, x in extra {
+    x.value() == start[c].plus(end[c].minus(start[c]).times(share))
+  }
+
+  require finer == points[..at + 1] + [extra] + points[at + 1..]
+
+  claim series.are_alike(steps_of(finer), steps_of(points))
+
+  middle = values_of(extra)
+  (a, b, c) = (step_from(start, middle), step_from(middle, end), step_from(start, end))
+  lies_between(start, middle, end, share)
+  series.straight_steps_merge(a, b, c)
+  (before, after) = (steps_of(points)[..at], steps_of(points)[at + 1..])
+  series.alike_within(before, [a, b], [c], after)
+  prove steps_of(points) == before + [c] + after
+  prove steps_of(finer) == before + [a, b] + after
+}
+
+proof fn lies_between(
+  start: List<Rational>,
+  middle: List<Rational>,
+  end: List<Rational>,
+  share: Rational,
+) {
+  spec a = step_from(start, middle)
+  spec b = step_from(middle, end)
+  spec c = step_from(start, end)
+
+  require middle.size == start.size, end.size == start.size
+  require every i, x in middle { x == start[i].plus(end[i].minus(start[i]).times(share)) }
+
+  claim series.is_straight(a, b, c)
+
+  prove every i in 0..c.size { a[i].plus(b[i]) == c[i] and a[i] == c[i].times(share) } by {
+    rational.differences_add(start[i], middle[i], end[i])
+    rational.subtracts(start[i], c[i].times(share))
+  }
+
+  prove every i in 0..c.size {
+    every j in 0..c.size { a[i].times(c[j]) == c[i].times(a[j]) }
+  } by {
+    rational.products_regroup(c[i], share, c[j])
+    rational.commutes(share, c[j])
+  }
+}

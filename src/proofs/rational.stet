@@ -123,3 +123,70 @@ pub proof fn sums_interleave(a: Rational, b: Rational, c: Rational, d: Rational)
   sums_regroup(c, b, d)
   sums_regroup(a, c, b.plus(d))
 }
+
+pub proof fn factors_swap(x: Rational, y: Rational, z: Rational) {
+  claim x.times(y.times(z)) == y.times(x.times(z))
+
+  products_regroup(x, y, z)
+  products_regroup(y, x, z)
+  commutes(x, y)
+}
+
+pub proof fn wholes_add(m: Int, n: Int) {
+  claim whole(m).plus(whole(n)) == whole(m + n)
+
+  works_unreduced(whole(m), m, 1, whole(n), n, 1)
+  are_the_same(whole(m).plus(whole(n)), m + n, 1, whole(m + n), m + n, 1)
+}
+
+// Dividing by n is multiplying by 1/n, and undoes multiplying by n.
+pub proof fn divides(x: Rational, n: Int) {
+  require n > 0
+
+  claim x.over(n) == Rational(1, n).times(x)
+  claim whole(n).times(x.over(n)) == x and whole(n).times(x).over(n) == x
+
+  works_unreduced(Rational(1, n), 1, n, x, x.top, x.bottom)
+  are_the_same(x.over(n), x.top, x.bottom * n, Rational(1, n).times(x), x.top, x.bottom * n)
+  works_unreduced(whole(n), n, 1, x.over(n), x.top, x.bottom * n)
+  are_the_same(whole(n).times(x.over(n)), n * x.top, x.bottom * n, x, x.top, x.bottom)
+  works_unreduced(whole(n), n, 1, x, x.top, x.bottom)
+  are_the_same(whole(n).times(x).over(n), n * x.top, x.bottom * n, x, x.top, x.bottom)
+}
+
+pub proof fn divisor_comes_out(x: Rational, n: Int, y: Rational) {
+  require n > 0
+
+  claim x.over(n).times(y) == x.times(y).over(n)
+
+  divides(x, n)
+  divides(x.times(y), n)
+  products_regroup(Rational(1, n), x, y)
+}
+
+pub proof fn cancels(x: Rational) {
+  claim x.minus(x) == whole(0) and x.negated().plus(x) == whole(0)
+
+  works_unreduced(x, x.top, x.bottom, x.negated(), -x.top, x.bottom)
+  are_the_same(x.minus(x), 0, x.bottom * x.bottom, whole(0), 0, 1)
+  commutes(x, x.negated())
+}
+
+pub proof fn subtracts(x: Rational, y: Rational) {
+  claim x.plus(y).minus(x) == y
+
+  commutes(x, y)
+  sums_regroup(y, x, x.negated())
+  cancels(x)
+  zero_and_one(y)
+}
+
+pub proof fn differences_add(x: Rational, y: Rational, z: Rational) {
+  claim y.minus(x).plus(z.minus(y)) == z.minus(x)
+
+  commutes(z, y.negated())
+  sums_interleave(y, x.negated(), y.negated(), z)
+  cancels(y)
+  commutes(x.negated(), z)
+  zero_and_one(z.minus(x))
+}

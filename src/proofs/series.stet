@@ -89,3 +89,60 @@ proof fn cut_sum_opens(first: [Step], second: [Step], word: [Int], n: Int, cuts:
     share.times(inner.times(later)),
   )
 }
+
+pub proof fn alike_at(a: [Step], b: [Step], letters: [Int]) {
+  require are_alike(a, b)
+
+  claim term(a, letters) == term(b, letters)
+
+  word = Word { letters }
+  prove term(a, word.letters) == term(b, word.letters)
+}
+
+pub proof fn alike_carries_over(a: [Step], b: [Step], c: [Step]) {
+  require are_alike(a, b), are_alike(b, c)
+
+  claim are_alike(a, c)
+}
+
+// Part of a path can be swapped for another that has the same signature.
+pub proof fn alike_within(before: [Step], a: [Step], b: [Step], after: [Step]) {
+  require are_alike(a, b)
+
+  claim are_alike(before + a + after, before + b + after)
+
+  joins_are_alike(before, before, a, b)
+  joins_are_alike(before + a, before + b, after, after)
+}
+
+proof fn joins_are_alike(a: [Step], like_a: [Step], b: [Step], like_b: [Step]) {
+  require are_alike(a, like_a), are_alike(b, like_b)
+
+  claim are_alike(a + b, like_a + like_b)
+
+  prove every word: Word {
+    term(a + b, word.letters) == term(like_a + like_b, word.letters)
+  } by {
+    chen(a, b, word.letters, 1)
+    chen(like_a, like_b, word.letters, 1)
+    cut_sums_are_alike(a, like_a, b, like_b, word.letters, word.letters.size + 1)
+  }
+}
+
+proof fn cut_sums_are_alike(
+  a: [Step],
+  like_a: [Step],
+  b: [Step],
+  like_b: [Step],
+  word: [Int],
+  cuts: Int,
+) {
+  require are_alike(a, like_a), are_alike(b, like_b), cuts <= word.size + 1
+
+  claim cut_sum(a, b, word, 1, cuts) == cut_sum(like_a, like_b, word, 1, cuts)
+
+  if cuts <= 0 { return }
+  cut_sums_are_alike(a, like_a, b, like_b, word, cuts - 1)
+  alike_at(a, like_a, word[..cuts - 1])
+  alike_at(b, like_b, word[cuts - 1..])
+}

@@ -177,3 +177,22 @@ pub proof fn term_is_known<T: Scalar>(signature: Tensor<T>, steps: [Step], k: In
 
   prove has_brackets(signature.levels[k], k, signature.channels, steps, 1)
 }
+
+pub proof fn is_also_of<T: Scalar>(signature: Tensor<T>, steps: [Step], others: [Step]) {
+  require signature.is_signature_of(steps), series.are_alike(steps, others)
+
+  claim signature.is_signature_of(others)
+
+  prove every k, level in signature.levels {
+    has_brackets(level, k, signature.channels, others, 1)
+  } by {
+    if T.is_exact() {
+      prove every at, x in level {
+        x.exact() == bracket(others, word_at(at, k, signature.channels), 1)
+      } by {
+        term_is_known(signature, steps, k, at)
+        series.alike_at(steps, others, word_at(at, k, signature.channels))
+      }
+    }
+  }
+}
