@@ -7,7 +7,7 @@ import ./fraction { Fraction }
 import ./polyline { Polyline, are_points }
 import ./problem { Problem }
 import ./rational { Rational }
-import ./series { Step, step_from, steps_between }
+import ./series { Step, backward, step_from, steps_between }
 import ./signature { Signature }
 import ./tensor { is_possible }
 
@@ -59,6 +59,32 @@ pub fn extra_point_changes_nothing(points: [Point], at: Int, share: Fraction, de
   }
 
   after == before
+}
+
+// A path followed by its reverse gives the identity, whether the points or the signatures are
+// joined.
+pub fn retracing_gives_identity(points: [Point], depth: Int) -> Bool fails Problem {
+  spec steps = steps_of(points)
+
+  claim if is_valid(points, depth) { succeeds and result }
+
+  there = signature_of(points, depth)
+  back = signature_of(points.reversed(), depth)
+  joined = there.join(back)
+  retraced = signature_of(points + points.reversed(), depth)
+  identity = Signature<Fraction>.identity(there.channels(), depth)
+  proof {
+    steps_reverse(points)
+    series.retracing_cancels(steps)
+    tensor.product_joins(joined.tensor, there.tensor, back.tensor, steps, backward(steps))
+    tensor.is_also_of(joined.tensor, steps + backward(steps), [])
+    are_equal(joined, identity, [])
+    retraced_points_cancel(points)
+    tensor.is_also_of(retraced.tensor, steps_of(points + points.reversed()), [])
+    are_equal(retraced, identity, [])
+  }
+
+  joined == identity and retraced == identity
 }
 
 // Whether the points make a path, and a list could hold its signature.

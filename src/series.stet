@@ -1,7 +1,7 @@
 // What a signature's terms are, for claims. Here a path is a list of straight steps, a step has a
 // number for each channel, and there's no limit on the depth.
 
-part proofs/series, proofs/straight
+part proofs/series, proofs/straight, proofs/backward
 
 import ./rational {
   Rational, commutes, distributes, divides, divisor_comes_out, factors_swap, products_regroup,
@@ -58,4 +58,22 @@ pub spec fn step_from(start: List<Rational>, end: List<Rational>) -> Step {
   claim every c in 0..start.size { result[c] == along(end, c).minus(start[c]) }
 
   range_list(0, start.size).map(c => along(end, c).minus(start[c]))
+}
+
+// Returns the steps of the same path run backward.
+pub spec fn backward(steps: [Step]) -> [Step] {
+  opaque
+
+  claim result.size == steps.size
+  claim every i in 0..steps.size { result[i] == opposite(steps[steps.size - 1 - i]) }
+
+  steps.reversed().map(step => opposite(step))
+}
+
+pub spec fn opposite(step: Step) -> Step {
+  opaque
+
+  claim result.size == step.size and every c in 0..step.size { result[c] == step[c].negated() }
+
+  step.map(x => x.negated())
 }

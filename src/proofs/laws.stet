@@ -108,3 +108,44 @@ proof fn lies_between(
     rational.commutes(share, c[j])
   }
 }
+
+proof fn steps_reverse(points: [Point]) {
+  require are_points(points)
+
+  claim steps_of(points.reversed()) == backward(steps_of(points))
+
+  prove every i in 0..points.size - 1 {
+    steps_of(points.reversed())[i] == backward(steps_of(points))[i]
+  } by {
+    step_reverses(values_of(points[points.size - 2 - i]), values_of(points[points.size - 1 - i]))
+  }
+}
+
+proof fn step_reverses(start: List<Rational>, end: List<Rational>) {
+  require start.size == end.size
+
+  claim step_from(end, start) == series.opposite(step_from(start, end))
+
+  prove every c in 0..start.size { start[c].minus(end[c]) == end[c].minus(start[c]).negated() } by {
+    rational.negates(end[c], start[c].negated())
+    rational.negates(start[c], end[c])
+    rational.commutes(start[c], end[c].negated())
+  }
+}
+
+// The last point is repeated, so there's a step of no length between the two halves.
+proof fn retraced_points_cancel(points: [Point]) {
+  require are_points(points)
+
+  claim series.are_alike(steps_of(points + points.reversed()), [])
+
+  (steps, turn) = (steps_of(points), values_of(points[points.size - 1]))
+  still = step_from(turn, turn)
+  prove every c in 0..turn.size { still[c] == rational.whole(0) } by { rational.cancels(turn[c]) }
+  steps_reverse(points)
+  prove steps_of(points + points.reversed()) == steps + [still] + steps_of(points.reversed())
+  series.standing_still_is_nothing(still)
+  series.alike_within(steps, [still], [], backward(steps))
+  series.retracing_cancels(steps)
+  series.alike_carries_over(steps + [still] + backward(steps), steps + backward(steps), [])
+}

@@ -190,3 +190,26 @@ pub proof fn differences_add(x: Rational, y: Rational, z: Rational) {
   commutes(x.negated(), z)
   zero_and_one(z.minus(x))
 }
+
+pub proof fn negates(x: Rational, y: Rational) {
+  claim x.negated().negated() == x
+  claim x.negated().plus(y.negated()) == x.plus(y).negated()
+  claim x.negated().times(y) == x.times(y).negated()
+    and x.times(y.negated()) == x.times(y).negated()
+
+  is_times_minus_one(x)
+  is_times_minus_one(y)
+  is_times_minus_one(x.plus(y))
+  is_times_minus_one(x.times(y))
+  distributes(whole(-1), x, y)
+  products_regroup(whole(-1), x, y)
+  factors_swap(whole(-1), x, y)
+  are_the_same(x.negated().negated(), -x.negated().top, x.negated().bottom, x, x.top, x.bottom)
+}
+
+proof fn is_times_minus_one(x: Rational) {
+  claim x.negated() == whole(-1).times(x)
+
+  works_unreduced(whole(-1), -1, 1, x, x.top, x.bottom)
+  are_the_same(x.negated(), -x.top, x.bottom, whole(-1).times(x), -x.top, x.bottom)
+}
