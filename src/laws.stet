@@ -87,6 +87,47 @@ pub fn retracing_gives_identity(points: [Point], depth: Int) -> Bool fails Probl
   joined == identity and retraced == identity
 }
 
+// `reversed` gives the signature of the points in the opposite order.
+pub fn reversing_runs_backward(points: [Point], depth: Int) -> Bool fails Problem {
+  claim if is_valid(points, depth) { succeeds and result }
+
+  there = signature_of(points, depth)
+  reversed = there.reversed()
+  back = signature_of(points.reversed(), depth)
+  proof {
+    steps_reverse(points)
+    tensor.antipode_reverses(reversed.tensor, there.tensor, steps_of(points))
+    are_equal(reversed, back, backward(steps_of(points)))
+  }
+
+  reversed == back
+}
+
+// Cut a path at any of its points. Removing the first part leaves the signature of the second.
+pub fn removing_leaves_the_rest(points: [Point], cut: Int, depth: Int) -> Bool fails Problem {
+  require 0 <= cut < points.size
+
+  claim if is_valid(points, depth) { succeeds and result }
+
+  whole = signature_of(points, depth)
+  first = signature_of(points[..cut + 1], depth)
+  second = signature_of(points[cut..], depth)
+  rest = whole.without_beginning(first)
+  proof {
+    steps_split(points, cut)
+    (early, late) = (steps_of(points[..cut + 1]), steps_of(points[cut..]))
+    undo = first.reversed().tensor
+    tensor.antipode_reverses(undo, first.tensor, early)
+    tensor.product_joins(rest.tensor, undo, whole.tensor, backward(early), early + late)
+    series.retracing_cancels(early)
+    series.alike_within([], backward(early) + early, [], late)
+    tensor.is_also_of(rest.tensor, backward(early) + (early + late), late)
+    are_equal(rest, second, late)
+  }
+
+  rest == second
+}
+
 // Whether the points make a path, and a list could hold its signature.
 spec fn is_valid(points: [Point], depth: Int) -> Bool {
   are_points(points) and is_possible(points[0].size, depth)

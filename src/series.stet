@@ -77,3 +77,8 @@ pub spec fn opposite(step: Step) -> Step {
 
   step.map(x => x.negated())
 }
+
+// Negates a term if its word has an odd number of letters.
+pub spec fn signed(x: Rational, length: Int) -> Rational {
+  if length % 2 == 0 { x } else { x.negated() }
+}

@@ -64,12 +64,21 @@ pub fn Signature.join(self, next: Signature<T>) -> Signature<T> fails Problem {
 }
 
 // Returns the signature of the same path run backward, which is this one's inverse.
-pub fn Signature.reversed(self) -> Signature<T> { Signature { tensor: @tensor.antipode() } }
+pub fn Signature.reversed(self) -> Signature<T> {
+  claim result.tensor.is_antipode_of(@tensor)
+
+  Signature { tensor: @tensor.antipode() }
+}
 
 // Returns the signature of what's left of this path after a known beginning. Nothing can tell
 // whether the path did begin that way. If not, the result is for a path that undoes `beginning`
 // and then follows this one.
 pub fn Signature.without_beginning(self, beginning: Signature<T>) -> Signature<T> fails Problem {
+  claim if T.is_exact() { succeeds == @tensor.has_shape_of(beginning.tensor) }
+  claim if succeeds {
+    result.tensor.is_product_of(beginning.reversed().tensor, @tensor)
+  }
+
   beginning.reversed().join(self)
 }
 

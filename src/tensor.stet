@@ -10,7 +10,7 @@ import ./problem { Problem }
 import ./rational { Rational }
 import ./scalar { Scalar }
 import ./series { Step, along, bracket, steps_between }
-import ./words { is_word, position_of, word_at }
+import ./words { is_word, mirror_of, position_of, word_at }
 
 pub type Tensor<T: Scalar> { pub readonly channels: Int, pub readonly levels: List<List<T>> }
   claim @channels >= 1 and @levels.size >= 2 and has_level_sizes(@levels, @channels)
@@ -230,7 +230,7 @@ simd fn Tensor.horner_step(self, take constant: T, inner: [List<T>]) -> List<Lis
 // Reverses each word, and negates the terms of those with an odd number of letters. For a
 // signature that gives the inverse, and nothing is rounded.
 pub fn Tensor.antipode(self) -> Tensor<T> {
-  claim result.has_shape_of(self)
+  claim result.is_antipode_of(self)
   claim if @is_finite() { result.is_finite() }
 
   levels = List.filled_by(@levels.size, k => List.filled_by(@levels[k].size, position => {
@@ -241,10 +241,31 @@ pub fn Tensor.antipode(self) -> Tensor<T> {
   Tensor { channels: @channels, levels }
 }
 
+pub spec fn Tensor.is_antipode_of(self, other: Tensor<T>) -> Bool {
+  @has_shape_of(other)
+    and if T.is_exact() {
+      every k, level in @levels {
+        every at, x in level {
+          x.exact() == series.signed(other.levels[k][mirror_of(at, k, @channels)].exact(), k)
+        }
+      }
+    }
+}
+
 // Returns the position of the word that has this one's letters in the opposite order.
 fn mirrored(position: Int, length: Int, channels: Int) -> Int {
+  proved require channels >= 1, length >= 0, position >= 0
+
+  claim result == mirror_of(position, length, channels)
+
   var rest = position, mirror = 0
-  for _ in 0..length {
+  for done in 0..length {
+    invariant rest >= 0
+      and word_at(rest, length - done, channels)
+        == word_at(position, length, channels)[..length - done]
+    invariant mirror
+      == position_of(word_at(position, length, channels).reversed()[..done], channels)
+
     mirror = mirror * channels + rest % channels
     rest /= channels
   }

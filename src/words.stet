@@ -18,6 +18,20 @@ pub spec fn position_of(word: [Int], channels: Int) -> Int {
   position_of(word[..word.size - 1], channels) * channels + last
 }
 
+// Returns the position of the word that has this one's letters in the opposite order.
+pub spec fn mirror_of(position: Int, length: Int, channels: Int) -> Int {
+  opaque
+
+  require channels >= 1, length >= 0, position >= 0
+
+  claim 0 <= result < channels.power(length)
+  claim word_at(result, length, channels) == word_at(position, length, channels).reversed()
+
+  mirror = word_at(position, length, channels).reversed()
+  proof is_at_its_position(mirror, channels)
+  position_of(mirror, channels)
+}
+
 pub spec fn is_word(word: [Int], channels: Int) -> Bool {
   every letter in word { 0 <= letter < channels }
 }

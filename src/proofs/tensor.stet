@@ -196,3 +196,26 @@ pub proof fn is_also_of<T: Scalar>(signature: Tensor<T>, steps: [Step], others: 
     }
   }
 }
+
+// The antipode of a path's signature is the signature of the path run backward.
+pub proof fn antipode_reverses<T: Scalar>(
+  antipode: Tensor<T>,
+  signature: Tensor<T>,
+  steps: [Step],
+) {
+  spec back = series.backward(steps)
+  spec channels = signature.channels
+
+  require antipode.is_antipode_of(signature), signature.is_signature_of(steps)
+
+  claim antipode.is_signature_of(back)
+
+  prove every k, level in antipode.levels { has_brackets(level, k, channels, back, 1) } by {
+    if T.is_exact() {
+      prove every at, x in level { x.exact() == bracket(back, word_at(at, k, channels), 1) } by {
+        term_is_known(signature, steps, k, mirror_of(at, k, channels))
+        series.backward_mirrors(steps, word_at(at, k, channels))
+      }
+    }
+  }
+}
