@@ -9,9 +9,41 @@ import ./problem { Problem }
 import ./rational { Rational }
 import ./series { Step, backward, step_from, steps_between }
 import ./signature { Signature }
-import ./tensor { is_possible }
+import ./tensor { Tensor, is_possible }
+import ./words { is_word }
 
 pub type Point = List<Fraction>
+
+// In a straight segment, a word of k letters has the product of the movements along those letters,
+// divided by k!. With the next law, that fixes every term of every path.
+pub fn segment_has_its_formula(start: Point, end: Point, word: [Int], depth: Int) -> Bool
+    fails Problem {
+  spec step = step_from(values_of(start), values_of(end))
+
+  claim if is_valid([start, end], depth) and word.size <= depth and is_word(word, start.size) {
+    succeeds and result
+  }
+
+  segment = signature_of([start, end], depth)
+  found = segment.term(word) else return false
+  var expected = Fraction(1)
+  proof series.opens([step], word[..0], 1)
+  for done, channel in word {
+    invariant expected.value() == series.term([step], word[..done])
+
+    proof series.segment_ends(step, word[..done + 1], 1)
+    expected = end[channel].sub(start[channel]).div_int(done + 1).mul(expected)
+  }
+
+  proof {
+    prove steps_of([start, end]) == [step]
+    words.is_at_its_position(word, start.size)
+    tensor.term_is_known(segment.tensor, [step], word.size, words.position_of(word, start.size))
+    fraction.equals_by_value(found, expected)
+  }
+
+  found == expected
+}
 
 // Cut a path at any of its points. The product of the two parts' signatures is that of the whole.
 pub fn joined_paths_multiply(points: [Point], cut: Int, depth: Int) -> Bool fails Problem {
@@ -36,6 +68,22 @@ pub fn joined_paths_multiply(points: [Point], cut: Int, depth: Int) -> Bool fail
   }
 
   joined == whole
+}
+
+// Moving a whole path changes nothing, so a joined path may start anywhere.
+pub fn moving_changes_nothing(points: [Point], offset: Point, depth: Int) -> Bool fails Problem {
+  claim if is_valid(points, depth) and offset.size == points[0].size { succeeds and result }
+
+  before = signature_of(points, depth)
+  if offset.size != before.channels() { return false }
+  moved = points.map(point => List.filled_by(point.size, c => point[c].add(offset[c])))
+  after = signature_of(moved, depth)
+  proof {
+    steps_stay(points, offset, moved)
+    are_equal(after, before, steps_of(points))
+  }
+
+  after == before
 }
 
 // Add a point that's any share of the way along the segment that starts at points[at], or on its
@@ -126,6 +174,20 @@ pub fn removing_leaves_the_rest(points: [Point], cut: Int, depth: Int) -> Bool f
   }
 
   rest == second
+}
+
+// A distance is never negative, and is zero only between equal signatures.
+pub fn distance_tells_apart(a: Signature<Fraction>, b: Signature<Fraction>) -> Bool fails Problem {
+  claim if a.channels() == b.channels() and a.depth() == b.depth() { succeeds and result }
+
+  distance = a.squared_distance(b)
+  zero = Fraction(0)
+  proof {
+    gaps_add_up(a.tensor, b.tensor, a.tensor.levels.size, 0)
+    fraction.equals_by_value(distance, zero)
+  }
+
+  if a == b { distance == zero } else { zero.is_less(distance) }
 }
 
 // Whether the points make a path, and a list could hold its signature.

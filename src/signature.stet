@@ -3,6 +3,7 @@ part log_signature
 import ./lyndon
 import ./polyline { Polyline }
 import ./problem { Problem }
+import ./rational { Rational }
 import ./scalar { Scalar }
 import ./series { steps_between }
 import ./tensor { Tensor, is_possible, points_in }
@@ -85,11 +86,23 @@ pub fn Signature.without_beginning(self, beginning: Signature<T>) -> Signature<T
 // Returns the sum of the squared differences of the terms, for comparing paths by shape. A term of
 // k letters grows with the kth power of the path's size, so scale the paths alike first.
 pub fn Signature.squared_distance(self, other: Signature<T>) -> T fails Problem {
+  claim if T.is_exact() { succeeds == @tensor.has_shape_of(other.tensor) }
+  claim if succeeds { @tensor.has_shape_of(other.tensor) and result.is_real() }
+  claim if succeeds and T.is_exact() {
+    result.exact() == squared_gaps(@tensor, other.tensor, @tensor.levels.size, 0)
+  }
+
   if not @tensor.has_shape_of(other.tensor) { fail :different_shapes }
 
   var total = T.whole(0)
   for k, level in @tensor.levels {
+    invariant if T.is_exact() { total.exact() == squared_gaps(@tensor, other.tensor, k, 0) }
+
     for position, x in level {
+      invariant if T.is_exact() {
+        total.exact() == squared_gaps(@tensor, other.tensor, k, position)
+      }
+
       gap = x.minus(other.tensor.levels[k][position])
       total = total.plus(gap.times(gap))
     }
@@ -97,6 +110,25 @@ pub fn Signature.squared_distance(self, other: Signature<T>) -> T fails Problem 
 
   if not total.is_real() { fail :overflow }
   total
+}
+
+// The sum of the squared differences of all the terms before this position in level k.
+internal spec fn squared_gaps<T: Scalar>(
+  a: Tensor<T>,
+  b: Tensor<T>,
+  k: Int,
+  position: Int,
+) -> Rational {
+  require a.has_shape_of(b), 0 <= k <= a.levels.size
+  require position == 0 or (k < a.levels.size and 0 < position <= a.levels[k].size)
+  decreases (k, position)
+
+  if position == 0 {
+    return if k == 0 { rational.whole(0) } else { squared_gaps(a, b, k - 1, a.levels[k - 1].size) }
+  }
+
+  gap = a.levels[k][position - 1].exact().minus(b.levels[k][position - 1].exact())
+  squared_gaps(a, b, k, position - 1).plus(gap.times(gap))
 }
 
 // An infinity or a NaN spoils every sum and product that it enters, so one test at the end will do.

@@ -149,3 +149,70 @@ proof fn retraced_points_cancel(points: [Point]) {
   series.retracing_cancels(steps)
   series.alike_carries_over(steps + [still] + backward(steps), steps + backward(steps), [])
 }
+
+proof fn steps_stay(points: [Point], offset: Point, moved: [Point]) {
+  require moved.size == points.size
+  require every i, point in points {
+    is_moved(values_of(point), values_of(offset), values_of(moved[i]))
+  }
+
+  claim steps_of(moved) == steps_of(points)
+
+  prove every i in 0..points.size - 1 { steps_of(moved)[i] == steps_of(points)[i] } by {
+    step_stays(
+      values_of(points[i]),
+      values_of(points[i + 1]),
+      values_of(offset),
+      values_of(moved[i]),
+      values_of(moved[i + 1]),
+    )
+  }
+}
+
+spec fn is_moved(point: [Rational], offset: [Rational], moved: [Rational]) -> Bool {
+  offset.size == point.size
+    and moved.size == point.size
+    and every c, x in point { moved[c] == x.plus(offset[c]) }
+}
+
+proof fn step_stays(
+  start: List<Rational>,
+  end: List<Rational>,
+  offset: [Rational],
+  new_start: List<Rational>,
+  new_end: List<Rational>,
+) {
+  require is_moved(start, offset, new_start), is_moved(end, offset, new_end)
+
+  claim step_from(new_start, new_end) == step_from(start, end)
+
+  prove every c in 0..start.size { new_end[c].minus(new_start[c]) == end[c].minus(start[c]) } by {
+    rational.negates(start[c], offset[c])
+    rational.sums_interleave(end[c], offset[c], start[c].negated(), offset[c].negated())
+    rational.cancels(offset[c])
+    rational.zero_and_one(end[c].minus(start[c]))
+  }
+}
+
+proof fn gaps_add_up(a: Tensor<Fraction>, b: Tensor<Fraction>, k: Int, position: Int) {
+  spec total = signature.squared_gaps(a, b, k, position)
+
+  require a.has_shape_of(b), 0 <= k <= a.levels.size
+  require position == 0 or (k < a.levels.size and 0 < position <= a.levels[k].size)
+  decreases (k, position)
+
+  claim total.top >= 0
+  claim (total.top == 0)
+    == (a.levels[..k] == b.levels[..k]
+      and (position == 0 or a.levels[k][..position] == b.levels[k][..position]))
+
+  if position == 0 {
+    if k > 0 { gaps_add_up(a, b, k - 1, a.levels[k - 1].size) }
+    return
+  }
+
+  (x, y) = (a.levels[k][position - 1], b.levels[k][position - 1])
+  gaps_add_up(a, b, k, position - 1)
+  fraction.equals_by_value(x, y)
+  rational.adds_a_square(signature.squared_gaps(a, b, k, position - 1), x.value(), y.value())
+}

@@ -213,3 +213,18 @@ proof fn is_times_minus_one(x: Rational) {
   works_unreduced(whole(-1), -1, 1, x, x.top, x.bottom)
   are_the_same(x.negated(), -x.top, x.bottom, whole(-1).times(x), -x.top, x.bottom)
 }
+
+pub proof fn adds_a_square(total: Rational, x: Rational, y: Rational) {
+  spec sum = total.plus(x.minus(y).times(x.minus(y)))
+
+  require total.top >= 0
+
+  claim sum.top >= 0 and (sum.top == 0) == (total.top == 0 and x == y)
+
+  gap = x.minus(y)
+  works_unreduced(x, x.top, x.bottom, y.negated(), -y.top, y.bottom)
+  if gap.top == 0 { are_the_same(x, x.top, x.bottom, y, y.top, y.bottom) }
+  prove (gap.top == 0) == (x == y)
+  square = gap.times(gap)
+  prove square.top >= 0 and (square.top == 0) == (gap.top == 0)
+}
