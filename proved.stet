@@ -1,4 +1,5 @@
 // What's proved about leads, for each of the two scalars. The package's users can't import this.
+// The laws of signatures are in src/laws.stet.
 
 import ./src/fraction { Fraction, Ratio, dot_ratio, product, ratio_of }
 import ./src/polyline { Lead, Polyline, lead_for, shoelace_factors }

@@ -230,8 +230,7 @@ simd fn Tensor.horner_step(self, take constant: T, inner: [List<T>]) -> List<Lis
 // Reverses each word, and negates the terms of those with an odd number of letters. For a
 // signature that gives the inverse, and nothing is rounded.
 pub fn Tensor.antipode(self) -> Tensor<T> {
-  claim result.is_antipode_of(self)
-  claim if @is_finite() { result.is_finite() }
+  claim result.is_antipode_of(self), if @is_finite() { result.is_finite() }
 
   levels = List.filled_by(@levels.size, k => List.filled_by(@levels[k].size, position => {
     term = @levels[k][mirrored(position, k, @channels)]
