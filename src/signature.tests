@@ -199,6 +199,14 @@ test "the logarithm matches its series" (steps: Steps, channels: Channels, depth
   expect model.are_near(float_signature(points.map(model.to_floats), depth).log().terms, log.terms)
 }
 
+test "a deep or wide logarithm matches its series too" {
+  (channels, depth) = each((2, 7), (3, 5), (7, 3))
+  points = List.filled_by(4, i => List.filled_by(channels, c => Fraction((i * i + c * i) % 7, 4)))
+  log = exact_signature(points, depth).log()
+  expect log.terms == log.words().map(word => model.log_term(points, word))
+  expect model.are_near(float_signature(points.map(model.to_floats), depth).log().terms, log.terms)
+}
+
 test "the logarithm loses nothing" (steps: Steps, channels: Channels, depth: Depth) {
   signature = exact_signature(walk(origin(channels), steps), depth)
   expect LogSignature<Fraction>.new(channels, depth, signature.log().terms).exp() == signature
