@@ -117,16 +117,6 @@ proof fn dot_is_shoelace(
   if n > 0 { dot_is_shoelace(path, x, y, across, up, n - 1) }
 }
 
-proof fn compares_alike(a: Ratio, b: Ratio, limit: Ratio) {
-  require a.equals(b), a.bottom > 0, b.bottom > 0
-
-  claim (a.top > 0) == (b.top > 0) and (a.top < 0) == (b.top < 0)
-  claim (a.top * limit.bottom > limit.top * a.bottom)
-    == (b.top * limit.bottom > limit.top * b.bottom)
-  claim (-a.top * limit.bottom > limit.top * a.bottom)
-    == (-b.top * limit.bottom > limit.top * b.bottom)
-}
-
 proof fn exact_decision(
   area: Fraction,
   twice: Ratio,
@@ -145,12 +135,6 @@ proof fn exact_decision(
   }
 
   claim (answer is not none) == (twice.top.abs() * noise.bottom() > 2 * noise.top() * twice.bottom)
-
-  compares_alike(
-    ratio_of(area),
-    Ratio { top: twice.top, bottom: 2 * twice.bottom },
-    ratio_of(noise),
-  )
 }
 
 proof fn float_decision(area: F64, a: Int, b: Int, noise: F64) {

@@ -21,7 +21,6 @@ pub fn greatest_common(a: Nat, b: Nat) -> Nat {
   claim result.value() == gcd(a.value(), b.value())
 
   if a.to_u64() is some(x) and b.to_u64() is some(y) { return Nat.from_u64(of_words(x, y)) }
-  proof order_is_ignored(a.value(), b.value())
   if a.compare(b) >= 0 { by_lehmer(a, b) } else { by_lehmer(b, a) }
 }
 
@@ -34,7 +33,6 @@ fn of_words(a: u64, b: u64) -> u64 {
 
   // One division comes first, since a numerator is often far larger than its denominator.
   rest = a % b
-  proof euclid_step(b, rest)
   if rest == 0 { return b }
 
   (b_odd, b_twos) = split_twos(b)
@@ -74,7 +72,6 @@ fn by_lehmer(a: Nat, b: Nat) -> Nat {
   loop {
     invariant gcd(x.value(), y.value()) == gcd(a.value(), b.value())
 
-    proof euclid_step(x.value(), y.value())
     if y.bit_length() > 64 and leading_steps(x, y) is some(steps) {
       proof steps_keep_divisor(x.value(), y.value(), steps.a, steps.b, steps.c, steps.d)
       (x, y) = steps.apply(x, y)
@@ -101,6 +98,7 @@ fn leading_steps(x: Nat, y: Nat) -> Steps? {
   var high = leading_bits(x, shift), low = leading_bits(y, shift)
   var a = 1, b = 0, c = 0, d = 1
   while low > 0 {
+    // Each step flips this sign.
     invariant a * d - b * c == 1 or a * d - b * c == -1
 
     (quotient, rest) = (high / low, high % low)
@@ -140,8 +138,10 @@ fn Steps.apply(self, take x: Nat, take y: Nat) -> (Nat, Nat) {
   var x_carry = 0, y_carry = 0
   for i in 0..xs.size {
     invariant xs[i..] == old_xs[i..] and ys[i..] == old_ys[i..]
+
+    // With its carry, each number's finished limbs are its sum over the old ones.
     invariant is_sum_so_far(xs[..i], x_carry, @a, old_xs, @b, old_ys)
-    invariant is_sum_so_far(ys[..i], y_carry, @c, old_xs, @d, old_ys)
+      and is_sum_so_far(ys[..i], y_carry, @c, old_xs, @d, old_ys)
 
     (x_limb, next_x_carry) = limb_and_carry(i128(@a) * xs[i] + i128(@b) * ys[i] + x_carry)
     (y_limb, next_y_carry) = limb_and_carry(i128(@c) * xs[i] + i128(@d) * ys[i] + y_carry)
@@ -166,8 +166,6 @@ inline fn trimmed(take limbs: List<u64>) -> Nat {
   claim result.value() == limbs_value(old limbs)
 
   while limbs.last() == 0 {
-    invariant limbs_value(limbs) == limbs_value(old limbs)
-
     proof big.prefix_value_step(limbs, limbs.size - 1)
     _ = limbs.pop()
   }

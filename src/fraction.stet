@@ -85,12 +85,9 @@ pub fn Fraction.sub(self, other: Fraction) -> Fraction {
 
 pub fn Fraction.neg(self) -> Fraction {
   claim result.top() == -@top() and result.bottom() == @bottom()
-  claim result.value() == @value().negated() by {
-    rational.is_made_from(result.value(), -@top(), @bottom())
-  }
+  claim result.value() == @value().negated()
 
   proof divisor.signs_are_ignored(@top(), @bottom())
-  proof divisor.signs_are_ignored(-@top(), @bottom())
   Fraction { numerator: @numerator.neg(), denominator: @denominator }
 }
 

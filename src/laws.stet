@@ -36,7 +36,6 @@ pub fn segment_has_its_formula(start: Point, end: Point, word: [Int], depth: Int
   }
 
   proof {
-    prove steps_of([start, end]) == [step]
     words.is_at_its_position(word, start.size)
     tensor.term_is_known(segment.tensor, [step], word.size, words.position_of(word, start.size))
     fraction.equals_by_value(found, expected)
@@ -56,7 +55,6 @@ pub fn joined_paths_multiply(points: [Point], cut: Int, depth: Int) -> Bool fail
   second = signature_of(points[cut..], depth)
   joined = first.join(second)
   proof {
-    steps_split(points, cut)
     tensor.product_joins(
       joined.tensor,
       first.tensor,
@@ -128,7 +126,6 @@ pub fn retracing_gives_identity(points: [Point], depth: Int) -> Bool fails Probl
     tensor.is_also_of(joined.tensor, steps + backward(steps), [])
     are_equal(joined, identity, [])
     retraced_points_cancel(points)
-    tensor.is_also_of(retraced.tensor, steps_of(points + points.reversed()), [])
     are_equal(retraced, identity, [])
   }
 
@@ -162,7 +159,6 @@ pub fn removing_leaves_the_rest(points: [Point], cut: Int, depth: Int) -> Bool f
   second = signature_of(points[cut..], depth)
   rest = whole.without_beginning(first)
   proof {
-    steps_split(points, cut)
     (early, late) = (steps_of(points[..cut + 1]), steps_of(points[cut..]))
     undo = first.reversed().tensor
     tensor.antipode_reverses(undo, first.tensor, early)

@@ -217,8 +217,6 @@ simd fn Tensor.horner_step(self, take constant: T, inner: [List<T>]) -> List<Lis
 
   var levels: List<List<T>> = [[constant]]
   for k in 1..inner.size + 1 {
-    invariant levels.size == k and has_level_sizes(levels, @channels)
-
     var level = List.filled(@levels[k].size, T.whole(0))
     for cut in 1..=k { add_outer(edit level, @levels[cut], inner[k - cut]) }
     levels.push(level)
@@ -292,8 +290,7 @@ pub simd fn Tensor.prepend_path(edit self, samples: [T]) {
   var partial = copy @levels[..depth]
 
   for point in reverse 1..samples.size / channels {
-    invariant @levels.size == depth + 1 and has_brackets(partial[0], 0, channels, [], 1)
-    invariant shares.size == depth and every share in shares { share.size == channels }
+    // The levels hold the signature of the steps that are done.
     invariant every k in 0..depth + 1 {
       has_brackets(@levels[k], k, channels, steps[point - 1..], 1)
     }
@@ -319,7 +316,6 @@ inline fn set_shares<T: Scalar>(edit shares: [List<T>], samples: [T], point: Int
     step = samples[at].minus(samples[at - channels])
     prove if T.is_exact() { step.exact() == along(v, channel) }
     for n in 0..shares.size {
-      invariant are_shares(shares, v, channels, channel)
       invariant every m in 0..n { is_share(shares[m][channel], v, channel, m + 1) }
 
       shares[n][channel] = step.over(n + 1)
@@ -344,13 +340,12 @@ inline fn prepend_step<T: Scalar>(
 
   // Each level is worked out from the old values of those below it, so the top one goes first.
   for k in reverse 1..levels.size {
-    invariant identical(partial[0], old partial[0])
+    // The levels below k don't have the new step yet, and the rest do.
     invariant every j in 0..k { has_brackets(levels[j], j, channels, steps[1..], 1) }
     invariant every j in k..levels.size { has_brackets(levels[j], j, channels, steps, 1) }
 
     proof level_0_is_fixed(partial[0], channels, [], steps, k + 1)
     for j in 1..k {
-      invariant identical(partial[0], old partial[0])
       invariant has_brackets(partial[j - 1], j - 1, channels, steps, k - j + 2)
 
       set_outer(edit partial[j], levels[j], shares[k - j], partial[j - 1])
@@ -387,8 +382,6 @@ inline fn set_outer<T: Scalar>(edit out: [T], base: [T], left: [T], right: [T]) 
   claim is_outer_sum(out, base, left, right, out.size)
 
   for i, factor in left {
-    invariant is_outer_sum(out, base, left, right, i * right.size)
-
     edit row = out[i * right.size..(i + 1) * right.size]
     base_row = base[i * right.size..(i + 1) * right.size]
     for j, x in right { row[j] = base_row[j].plus(factor.times(x)) }

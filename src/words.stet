@@ -60,7 +60,6 @@ pub proof fn cuts_by_division(position: Int, length: Int, cut: Int, channels: In
   claim word[cut..] == word_at(position % width, length - cut, channels)
 
   power_of_sum(channels, cut, length - cut)
-  quotient_bound(position, width, channels.power(cut))
   joins_by_position(position / width, cut, position % width, length - cut, channels)
 }
 
@@ -72,13 +71,5 @@ proof fn joins_by_position(u: Int, m: Int, v: Int, n: Int, channels: Int) {
     == word_at(u, m, channels) + word_at(v, n, channels)
 
   if n == 0 { return }
-  prove channels.power(n) == channels * channels.power(n - 1)
-  quotient_bound(v, channels, channels.power(n - 1))
   joins_by_position(u, m, v / channels, n - 1, channels)
-  division_is_unique(
-    u * channels.power(n) + v,
-    channels,
-    u * channels.power(n - 1) + v / channels,
-    v % channels,
-  )
 }

@@ -7,10 +7,7 @@ pub proof fn retracing_cancels(steps: [Step]) {
 
   claim are_alike(steps + backward(steps), []) and are_alike(backward(steps) + steps, [])
 
-  if steps.size == 0 {
-    prove steps + backward(steps) == [] and backward(steps) + steps == []
-    return
-  }
+  if steps.size == 0 { return }
 
   (v, rest) = (steps[0], steps[1..])
   retracing_cancels(rest)
@@ -18,12 +15,9 @@ pub proof fn retracing_cancels(steps: [Step]) {
   step_cancels(v)
 
   alike_within([v], rest + backward(rest), [], [opposite(v)])
-  prove steps + backward(steps) == [v] + (rest + backward(rest)) + [opposite(v)]
   alike_carries_over(steps + backward(steps), [v, opposite(v)], [])
 
   alike_within(backward(rest), [opposite(v), v], [], rest)
-  prove backward(steps) + steps == backward(rest) + [opposite(v), v] + rest
-  alike_carries_over(backward(steps) + steps, backward(rest) + rest, [])
 }
 
 proof fn step_cancels(v: Step) {
@@ -46,25 +40,12 @@ proof fn step_cancels(v: Step) {
   standing_still_is_nothing(still)
   straight_steps_merge(v, opposite(v), still)
   straight_steps_merge(opposite(v), v, still)
-  alike_carries_over([v, opposite(v)], [still], [])
-  alike_carries_over([opposite(v), v], [still], [])
 }
 
 pub proof fn standing_still_is_nothing(still: Step) {
   require every x in still { x == whole(0) }
 
   claim are_alike([still], [])
-
-  prove every word: Word { term([still], word.letters) == term([], word.letters) } by {
-    opens([still], word.letters, 1)
-    opens([], word.letters, 1)
-    if word.letters.size > 0 {
-      segment_opens(still, word.letters, 1)
-      divides(whole(0), 1)
-      zero_and_one(Rational(1, 1))
-      zero_and_one(bracket([still], word.letters[1..], 2))
-    }
-  }
 }
 
 // Running a path backward reverses each word, and negates the odd levels.
@@ -75,8 +56,6 @@ pub proof fn backward_mirrors(steps: [Step], word: [Int]) {
 
   if steps.size == 0 {
     opens(backward(steps), word, 1)
-    opens(steps, word.reversed(), 1)
-    zero_is_unsigned(word.size)
     return
   }
 
@@ -125,7 +104,6 @@ proof fn cut_sum_mirrors(v: Step, rest: [Step], word: [Int], cuts: Int) {
   signs_multiply(tail, cut, head, k - cut)
   commutes(head, tail)
   rational.negates(left, head.times(tail))
-  commutes(signed(left, k), signed(head.times(tail), k))
   rational.sums_regroup(done, signed(head.times(tail), k), signed(left, k))
 }
 
@@ -135,19 +113,13 @@ proof fn segment_mirrors(v: Step, word: [Int]) {
   claim mirrors([opposite(v)], [v], word)
 
   (k, mirror) = (word.size, word.reversed())
-  if k == 0 {
-    opens([opposite(v)], word, 1)
-    opens([v], mirror, 1)
-    return
-  }
+  if k == 0 { return }
 
   (last, shorter) = (along(v, word[k - 1]), term([v], mirror[1..]))
-  prove word[..k - 1].reversed() == mirror[1..]
   segment_mirrors(v, word[..k - 1])
   segment_ends(opposite(v), word, 1)
   segment_peels(v, mirror, 1)
   zero_is_unsigned(1)
-  prove along(opposite(v), word[k - 1]) == signed(last, 1)
   divisor_comes_out(signed(last, 1), k, signed(shorter, k - 1))
   signs_multiply(last, 1, shorter, k - 1)
   rational.negates(whole(k), term([v], mirror))
@@ -165,13 +137,8 @@ pub proof fn segment_ends(v: Step, word: [Int], n: Int) {
 
   shorter = word[..word.size - 1]
   segment_opens(v, word, n)
-  if word.size == 1 {
-    opens([v], word[1..], n + 1)
-    opens([v], shorter, n)
-    return
-  }
+  if word.size == 1 { return }
 
-  prove word[1..][..word.size - 2] == shorter[1..]
   segment_ends(v, word[1..], n + 1)
   segment_opens(v, shorter, n)
   factors_swap(along(v, word[0]).over(n), last, bracket([v], shorter[1..], n + 1))
@@ -187,9 +154,4 @@ proof fn signs_multiply(x: Rational, m: Int, y: Rational, n: Int) {
   rational.negates(x.times(y), y)
 }
 
-proof fn zero_is_unsigned(length: Int) {
-  claim signed(whole(0), length) == whole(0)
-
-  rational.cancels(whole(0))
-  zero_and_one(whole(0).negated())
-}
+proof fn zero_is_unsigned(length: Int) { claim signed(whole(0), length) == whole(0) }

@@ -20,14 +20,7 @@ proof fn keeps_points(path: Polyline<Fraction>, points: [Point]) {
 
   claim steps_between(found) == steps_of(points)
 
-  prove found.size == points.size
   prove every i in 0..points.size { found[i] == values_of(points[i]) }
-}
-
-proof fn steps_split(points: [Point], cut: Int) {
-  require 0 <= cut < points.size
-
-  claim steps_of(points) == steps_of(points[..cut + 1]) + steps_of(points[cut..])
 }
 
 // Two signatures of the same steps are `==`.
@@ -77,8 +70,6 @@ proof fn extra_point_is_alike(
   series.straight_steps_merge(a, b, c)
   (before, after) = (steps_of(points)[..at], steps_of(points)[at + 1..])
   series.alike_within(before, [a, b], [c], after)
-  prove steps_of(points) == before + [c] + after
-  prove steps_of(finer) == before + [a, b] + after
 }
 
 proof fn lies_between(
@@ -105,7 +96,6 @@ proof fn lies_between(
     every j in 0..c.size { a[i].times(c[j]) == c[i].times(a[j]) }
   } by {
     rational.products_regroup(c[i], share, c[j])
-    rational.commutes(share, c[j])
   }
 }
 
@@ -129,7 +119,6 @@ proof fn step_reverses(start: List<Rational>, end: List<Rational>) {
   prove every c in 0..start.size { start[c].minus(end[c]) == end[c].minus(start[c]).negated() } by {
     rational.negates(end[c], start[c].negated())
     rational.negates(start[c], end[c])
-    rational.commutes(start[c], end[c].negated())
   }
 }
 
@@ -147,7 +136,6 @@ proof fn retraced_points_cancel(points: [Point]) {
   series.standing_still_is_nothing(still)
   series.alike_within(steps, [still], [], backward(steps))
   series.retracing_cancels(steps)
-  series.alike_carries_over(steps + [still] + backward(steps), steps + backward(steps), [])
 }
 
 proof fn steps_stay(points: [Point], offset: Point, moved: [Point]) {

@@ -45,13 +45,9 @@ pub proof fn zero_and_one(x: Rational) {
   claim x.times(whole(0)) == whole(0) and whole(0).times(x) == whole(0)
   claim x.times(whole(1)) == x and whole(1).times(x) == x
 
-  works_unreduced(x, x.top, x.bottom, whole(0), 0, 1)
-  works_unreduced(x, x.top, x.bottom, whole(1), 1, 1)
   are_the_same(x.plus(whole(0)), x.top, x.bottom, x, x.top, x.bottom)
   are_the_same(x.times(whole(0)), 0, 1, whole(0), 0, 1)
   are_the_same(x.times(whole(1)), x.top, x.bottom, x, x.top, x.bottom)
-  commutes(x, whole(0))
-  commutes(x, whole(1))
 }
 
 pub proof fn sums_regroup(x: Rational, y: Rational, z: Rational) {
@@ -109,19 +105,13 @@ pub proof fn distributes(x: Rational, y: Rational, z: Rational) {
     x.top * top * x.bottom,
     x.bottom * bottom * x.bottom,
   )
-  commutes(x, y.plus(z))
-  commutes(x, y)
-  commutes(x, z)
 }
 
 pub proof fn sums_interleave(a: Rational, b: Rational, c: Rational, d: Rational) {
   claim a.plus(b).plus(c.plus(d)) == a.plus(c).plus(b.plus(d))
 
-  sums_regroup(a, b, c.plus(d))
   sums_regroup(b, c, d)
-  commutes(b, c)
   sums_regroup(c, b, d)
-  sums_regroup(a, c, b.plus(d))
 }
 
 pub proof fn factors_swap(x: Rational, y: Rational, z: Rational) {
@@ -129,13 +119,11 @@ pub proof fn factors_swap(x: Rational, y: Rational, z: Rational) {
 
   products_regroup(x, y, z)
   products_regroup(y, x, z)
-  commutes(x, y)
 }
 
 pub proof fn wholes_add(m: Int, n: Int) {
   claim whole(m).plus(whole(n)) == whole(m + n)
 
-  works_unreduced(whole(m), m, 1, whole(n), n, 1)
   are_the_same(whole(m).plus(whole(n)), m + n, 1, whole(m + n), m + n, 1)
 }
 
@@ -146,12 +134,20 @@ pub proof fn divides(x: Rational, n: Int) {
   claim x.over(n) == Rational(1, n).times(x)
   claim whole(n).times(x.over(n)) == x and whole(n).times(x).over(n) == x
 
-  works_unreduced(Rational(1, n), 1, n, x, x.top, x.bottom)
   are_the_same(x.over(n), x.top, x.bottom * n, Rational(1, n).times(x), x.top, x.bottom * n)
   works_unreduced(whole(n), n, 1, x.over(n), x.top, x.bottom * n)
   are_the_same(whole(n).times(x.over(n)), n * x.top, x.bottom * n, x, x.top, x.bottom)
+
+  // Dividing n x by n gives (n top)/(bottom n).
   works_unreduced(whole(n), n, 1, x, x.top, x.bottom)
+  divides_unreduced(whole(n).times(x), n * x.top, x.bottom, n)
   are_the_same(whole(n).times(x).over(n), n * x.top, x.bottom * n, x, x.top, x.bottom)
+}
+
+proof fn divides_unreduced(x: Rational, a: Int, b: Int, n: Int) {
+  require n > 0, b > 0, x.is_ratio(a, b)
+
+  claim x.over(n).is_ratio(a, b * n)
 }
 
 pub proof fn divisor_comes_out(x: Rational, n: Int, y: Rational) {
@@ -160,22 +156,18 @@ pub proof fn divisor_comes_out(x: Rational, n: Int, y: Rational) {
   claim x.over(n).times(y) == x.times(y).over(n)
 
   divides(x, n)
-  divides(x.times(y), n)
   products_regroup(Rational(1, n), x, y)
 }
 
 pub proof fn cancels(x: Rational) {
   claim x.minus(x) == whole(0) and x.negated().plus(x) == whole(0)
 
-  works_unreduced(x, x.top, x.bottom, x.negated(), -x.top, x.bottom)
   are_the_same(x.minus(x), 0, x.bottom * x.bottom, whole(0), 0, 1)
-  commutes(x, x.negated())
 }
 
 pub proof fn subtracts(x: Rational, y: Rational) {
   claim x.plus(y).minus(x) == y
 
-  commutes(x, y)
   sums_regroup(y, x, x.negated())
   cancels(x)
   zero_and_one(y)
@@ -184,10 +176,8 @@ pub proof fn subtracts(x: Rational, y: Rational) {
 pub proof fn differences_add(x: Rational, y: Rational, z: Rational) {
   claim y.minus(x).plus(z.minus(y)) == z.minus(x)
 
-  commutes(z, y.negated())
   sums_interleave(y, x.negated(), y.negated(), z)
   cancels(y)
-  commutes(x.negated(), z)
   zero_and_one(z.minus(x))
 }
 
@@ -198,9 +188,6 @@ pub proof fn negates(x: Rational, y: Rational) {
     and x.times(y.negated()) == x.times(y).negated()
 
   is_times_minus_one(x)
-  is_times_minus_one(y)
-  is_times_minus_one(x.plus(y))
-  is_times_minus_one(x.times(y))
   distributes(whole(-1), x, y)
   products_regroup(whole(-1), x, y)
   factors_swap(whole(-1), x, y)
@@ -210,7 +197,6 @@ pub proof fn negates(x: Rational, y: Rational) {
 proof fn is_times_minus_one(x: Rational) {
   claim x.negated() == whole(-1).times(x)
 
-  works_unreduced(whole(-1), -1, 1, x, x.top, x.bottom)
   are_the_same(x.negated(), -x.top, x.bottom, whole(-1).times(x), -x.top, x.bottom)
 }
 
@@ -224,7 +210,6 @@ pub proof fn adds_a_square(total: Rational, x: Rational, y: Rational) {
   gap = x.minus(y)
   works_unreduced(x, x.top, x.bottom, y.negated(), -y.top, y.bottom)
   if gap.top == 0 { are_the_same(x, x.top, x.bottom, y, y.top, y.bottom) }
-  prove (gap.top == 0) == (x == y)
   square = gap.times(gap)
   prove square.top >= 0 and (square.top == 0) == (gap.top == 0)
 }

@@ -29,14 +29,11 @@ pub proof fn chen(first: [Step], second: [Step], word: [Int], n: Int) {
 
   claim bracket(first + second, word, n) == cut_sum(first, second, word, n, word.size + 1)
 
-  opens(first + second, word, n)
   if first.size == 0 or word.size == 0 {
     only_first_cut_counts(first, second, word, n, word.size + 1)
-    opens(second, word, 1)
     return
   }
 
-  prove (first + second)[1..] == first[1..] + second
   chen(first[1..], second, word, 1)
   chen(first, second, word[1..], n + 1)
   cut_sum_opens(first, second, word, n, word.size + 1)
@@ -47,7 +44,6 @@ proof fn only_first_cut_counts(first: [Step], second: [Step], word: [Int], n: In
 
   claim cut_sum(first, second, word, n, cuts) == term(second, word)
 
-  opens(first, word[..cuts - 1], n)
   zero_and_one(term(second, word[cuts - 1..]))
   zero_and_one(term(second, word))
   if cuts > 1 { only_first_cut_counts(first, second, word, n, cuts - 1) }
@@ -63,8 +59,6 @@ proof fn cut_sum_opens(first: [Step], second: [Step], word: [Int], n: Int, cuts:
     .plus(share.times(cut_sum(first, second, word[1..], n + 1, cuts - 1)))
 
   if cuts == 1 {
-    only_first_cut_counts(first, second, word, n, 1)
-    only_first_cut_counts(first[1..], second, word, 1, 1)
     zero_and_one(share)
     zero_and_one(term(second, word))
     return
@@ -72,8 +66,6 @@ proof fn cut_sum_opens(first: [Step], second: [Step], word: [Int], n: Int, cuts:
 
   cut = cuts - 1
   cut_sum_opens(first, second, word, n, cut)
-  opens(first, word[..cut], n)
-  prove word[..cut][1..] == word[1..][..cut - 1] and word[cut..] == word[1..][cut - 1..]
   outer = term(first[1..], word[..cut])
   inner = bracket(first, word[..cut][1..], n + 1)
   later = term(second, word[cut..])
@@ -94,9 +86,6 @@ pub proof fn alike_at(a: [Step], b: [Step], letters: [Int]) {
   require are_alike(a, b)
 
   claim term(a, letters) == term(b, letters)
-
-  word = Word { letters }
-  prove term(a, word.letters) == term(b, word.letters)
 }
 
 pub proof fn alike_carries_over(a: [Step], b: [Step], c: [Step]) {
@@ -124,7 +113,6 @@ proof fn joins_are_alike(a: [Step], like_a: [Step], b: [Step], like_b: [Step]) {
     term(a + b, word.letters) == term(like_a + like_b, word.letters)
   } by {
     chen(a, b, word.letters, 1)
-    chen(like_a, like_b, word.letters, 1)
     cut_sums_are_alike(a, like_a, b, like_b, word.letters, word.letters.size + 1)
   }
 }
@@ -143,6 +131,4 @@ proof fn cut_sums_are_alike(
 
   if cuts <= 0 { return }
   cut_sums_are_alike(a, like_a, b, like_b, word, cuts - 1)
-  alike_at(a, like_a, word[..cuts - 1])
-  alike_at(b, like_b, word[cuts - 1..])
 }

@@ -29,8 +29,6 @@ proof fn terms_merge(a: Step, b: Step, c: Step, word: [Int]) {
 
   claim term([a, b], word) == term([c], word)
 
-  opens([a, b], word, 1)
-  opens([c], word, 1)
   if word.size == 0 { return }
   terms_merge(a, b, c, word[1..])
   pair_peels(a, b, c, word, 1)
@@ -46,8 +44,6 @@ proof fn segment_opens(v: Step, word: [Int], n: Int) {
 
   claim bracket([v], word, n) == along(v, word[0]).over(n).times(bracket([v], word[1..], n + 1))
 
-  opens([v], word, n)
-  opens([v][1..], word, 1)
   zero_and_one(along(v, word[0]).over(n).times(bracket([v], word[1..], n + 1)))
 }
 
@@ -61,8 +57,6 @@ proof fn segment_peels(v: Step, word: [Int], n: Int) {
   first = along(v, word[0])
   segment_opens(v, word, n)
   if word.size == 1 {
-    opens([v], word[1..], n)
-    opens([v], word[1..], n + 1)
     divides(first, n)
     products_regroup(whole(n), first.over(n), whole(1))
     return
@@ -153,9 +147,6 @@ proof fn shares_swap(p: Rational, q: Rational, r: Rational, s: Rational, n: Int,
   claim p.over(n).times(q.times(x)) == r.times(s.over(n).times(x))
 
   products_regroup(p.over(n), q, x)
-  products_regroup(r, s.over(n), x)
   commutes(r, s.over(n))
-  commutes(r, s)
-  divisor_comes_out(p, n, q)
   divisor_comes_out(s, n, r)
 }

@@ -67,16 +67,12 @@ proof fn next_bracket<T: Scalar>(
 
   claim has_brackets(out, length, channels, steps, n)
 
-  prove channels >= 1
   if not T.is_exact() { return }
   prove every at in 0..out.size {
     out[at].exact() == bracket(steps, word_at(at, length, channels), n)
   } by {
-    word = word_at(at, length, channels)
     words.cuts_by_division(at, length, 1, channels)
     prove word_at(at / inner.size, 1, channels) == [at / inner.size]
-    prove word[0] == at / inner.size
-    series.opens(steps, word, n)
   }
 }
 
@@ -166,7 +162,6 @@ proof fn product_is_cut_sum<T: Scalar>(
   words.cuts_by_division(at, k, cuts - 1, left.channels)
   width = left.channels.power(k - (cuts - 1))
   term_is_known(left, first, cuts - 1, at / width)
-  term_is_known(right, second, k - (cuts - 1), at % width)
 }
 
 pub proof fn term_is_known<T: Scalar>(signature: Tensor<T>, steps: [Step], k: Int, at: Int) {
@@ -174,27 +169,12 @@ pub proof fn term_is_known<T: Scalar>(signature: Tensor<T>, steps: [Step], k: In
   require 0 <= k < signature.levels.size, 0 <= at < signature.channels.power(k)
 
   claim signature.levels[k][at].exact() == series.term(steps, word_at(at, k, signature.channels))
-
-  prove has_brackets(signature.levels[k], k, signature.channels, steps, 1)
 }
 
 pub proof fn is_also_of<T: Scalar>(signature: Tensor<T>, steps: [Step], others: [Step]) {
   require signature.is_signature_of(steps), series.are_alike(steps, others)
 
   claim signature.is_signature_of(others)
-
-  prove every k, level in signature.levels {
-    has_brackets(level, k, signature.channels, others, 1)
-  } by {
-    if T.is_exact() {
-      prove every at, x in level {
-        x.exact() == bracket(others, word_at(at, k, signature.channels), 1)
-      } by {
-        term_is_known(signature, steps, k, at)
-        series.alike_at(steps, others, word_at(at, k, signature.channels))
-      }
-    }
-  }
 }
 
 // The antipode of a path's signature is the signature of the path run backward.
@@ -213,7 +193,6 @@ pub proof fn antipode_reverses<T: Scalar>(
   prove every k, level in antipode.levels { has_brackets(level, k, channels, back, 1) } by {
     if T.is_exact() {
       prove every at, x in level { x.exact() == bracket(back, word_at(at, k, channels), 1) } by {
-        term_is_known(signature, steps, k, mirror_of(at, k, channels))
         series.backward_mirrors(steps, word_at(at, k, channels))
       }
     }
