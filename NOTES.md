@@ -10,7 +10,7 @@
 3. With exact scalars, extra points along a straight segment change nothing.
 4. A lead is reported only when the signed area is nonzero. Rounding never invents a lead or swaps the leader.
 5. The compact logarithm loses nothing: with exact scalars, the signature can be rebuilt from it.
-6. Exact scalars never round or overflow.
+6. Exact scalars never round or overflow, and `==` on fractions compares their values.
 7. Bad input is refused with a reason, and no answer ever holds a NaN or an infinity.
 
 ## Other rules
@@ -20,3 +20,4 @@
 - A float area that's too small for any float is zero, and gives no lead. One that's over half the largest float fails with `overflow`.
 - A float is taken as the exact number that it holds. So decimal points that look collinear, such as (0.1, 0.3), (0.2, 0.6) and (0.3, 0.9), may have a tiny area and a lead, unless `noise` is set.
 - A channel never leads itself.
+- `Fraction(n, d)` and `div_int(d)` require a `d` above zero, and panic otherwise. For parts that come from outside, `Fraction.from_integers` returns none instead.

@@ -59,7 +59,7 @@ Beyond a depth of about 10, use fractions if you need `log.exp()`. It's so sensi
 
 ## Size and speed
 
-A signature has channels + channels² + … + channels^depth terms, and each point takes time in proportion to that. The package sets no limit short of what a list can hold, so check `term_count` if the sizes come from outside. These times are from bench/main.stet, on one core.
+A signature has channels + channels² + … + channels^depth terms, and each point takes time in proportion to that, or to depth² if there's just one channel. The package sets no limit short of what a list can hold, so check `term_count` if the sizes come from outside. These times are from bench/main.stet, on one core.
 
 | Scalars | Points | Channels | Depth | Terms | Signature | Logarithm |
 |-|-:|-:|-:|-:|-:|-:|
@@ -70,17 +70,31 @@ A signature has channels + channels² + … + channels^depth terms, and each poi
 
 ## What's proved, and what's tested
 
-**Proved** (proved.stet, and the claims in src/), for calls that return:
+Each proof is about calls that return or fail. That a call doesn't panic, or run forever, is only tested. The proofs rely on the claims of Stet's `big` and standard libraries.
+
+**Proved of signatures with fractions** (src/laws.stet), for any points, any number of channels and any depth whose terms fit in a list. None of these calls fails, and the answers are `==`.
+- Joined paths have the product of their signatures, and removing a beginning leaves the signature of the rest.
+- A path followed by its reverse gives the identity, and `reversed` gives the signature of the points in the opposite order.
+- An extra point along a straight segment changes nothing, and nor does moving the whole path.
+- For a straight segment, `term` gives a word of k letters the product of the movements along them, divided by k!. With the first law, that fixes every term of every path.
+- `squared_distance` is the sum of the squared differences of the terms. It's never negative, and is zero exactly when the signatures are `==`.
+
+**Proved of areas and leads** (proved.stet):
 - With fractions, the signed area is exactly what the shoelace formula gives. A lead is reported exactly when the size of that area is above `noise`, so never when it's zero, and the area's sign picks the leader.
 - With floats, a lead follows what `signed_area` returns in the same way. That this is the true area, rounded, is only tested.
-- Adding, subtracting, multiplying, dividing and ordering fractions gives the exact answer. That results are in lowest terms, which `==` relies on, is only tested.
-- `from_samples` accepts exactly the recordings that are one or more whole points of finite numbers, and keeps them unchanged.
+
+**Proved of fractions and input** (the claims in src/):
+- Adding, subtracting, multiplying, dividing and ordering fractions gives the exact answer. A fraction is always in lowest terms, and two are `==` exactly when they're the same number.
+- `Polyline.new` and `from_samples` accept exactly the inputs that are one or more whole points of finite numbers, and keep them unchanged.
+- `term_count` gives channels + … + channels^depth. It fails only if a size is below 1, or the count reaches the limit on a list's size.
+- `LogSignature.new` accepts exactly the finite terms that are as many as it expects, for sizes that `term_count` allows, and keeps them unchanged. That it expects one for each Lyndon word is only tested.
 
 **Checked on every call:** no path, signature, logarithm, area or distance holds a NaN or an infinity. The call fails instead.
 
-**Only tested,** with exact fractions on generated paths:
-- Each term of a signature and its logarithm matches a slow model that integrates the definition. Floats come close to those terms.
-- Joined paths have the product of their signatures, and removing a beginning leaves the rest.
-- A path followed by its reverse gives the identity.
-- Extra points along a straight segment change nothing.
-- A signature can be rebuilt from its compact logarithm.
+**Only tested:**
+- Everything about the values of `log` and `exp`. With fractions, a logarithm matches a slow model of its series, and the signature can be rebuilt from it. Generated paths go up to 3 channels and depth 4, and fixed ones go wider and deeper.
+- That the proved terms are the path's iterated integrals, by a slow model that integrates the definition, and that `terms` lists them in order.
+- That signatures, joins, logarithms and distances in floats come close to the exact ones. No law is proved for floats, which round.
+- That a float area is rounded from the exact one. Its sums of products are compared with fractions at every scale of float.
+- Converting fractions to and from floats, and printing them.
+- Which `Problem` a refusal gives.
