@@ -72,7 +72,7 @@ A signature has channels + channels² + … + channels^depth terms, and each poi
 
 Each proof is about calls that return or fail. That a call doesn't panic, or run forever, is only tested. The proofs rely on the claims of Stet's `big` and standard libraries.
 
-**Proved of signatures with fractions** (src/laws.stet), for any points, any number of channels and any depth whose terms fit in a list. None of these calls fails, and the answers are `==`.
+**Proved of signatures with fractions** (src/laws.stet), for any path, any number of channels and any depth whose terms fit in a list. For paths of the same channels and depth, none of these calls fails, and the answers are `==`.
 - Joined paths have the product of their signatures, and removing a beginning leaves the signature of the rest.
 - A path followed by its reverse gives the identity, and `reversed` gives the signature of the points in the opposite order.
 - An extra point along a straight segment changes nothing, and nor does moving the whole path.

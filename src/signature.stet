@@ -86,12 +86,13 @@ pub fn Signature.without_beginning(self, beginning: Signature<T>) -> Signature<T
 // Returns the sum of the squared differences of the terms, for comparing paths by shape. A term of
 // k letters grows with the kth power of the path's size, so scale the paths alike first.
 pub fn Signature.squared_distance(self, other: Signature<T>) -> T fails Problem {
-  claim if fails { not (T.is_exact() and @tensor.has_shape_of(other.tensor)) }
   claim if succeeds {
     @tensor.has_shape_of(other.tensor)
       and result.is_real()
       and (not T.is_exact()
         or result.exact() == squared_gaps(@tensor, other.tensor, @tensor.levels.size, 0))
+  } else {
+    not (T.is_exact() and @tensor.has_shape_of(other.tensor))
   }
 
   if not @tensor.has_shape_of(other.tensor) { fail :different_shapes }
