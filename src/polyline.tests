@@ -97,6 +97,18 @@ test "an area that's too small for a float gives no lead" {
   expect Polyline<F64>.new([[0.0, 0.0], [1e-200, 0.0], [1e-200, 1e-200]]).lead(0, 1) is none
 }
 
+test "an area near the largest float is reported" {
+  triangle = Polyline<F64>.new([[0.0, 0.0], [F64.max_value(), 0.0], [0.0, 2.0]])
+  expect triangle.lead(0, 1) == Lead { leader: 0, follower: 1, area: F64.max_value() }
+}
+
+test "an area near the smallest float is the nearest float" {
+  // The areas are 0.7 and 1.3 times the smallest float.
+  (width, height) = (each(1.4, 2.6).ldexp(-537), 1.0.ldexp(-537))
+  triangle = Polyline<F64>.new([[0.0, 0.0], [width, 0.0], [0.0, height]])
+  expect triangle.lead(0, 1) == Lead { leader: 0, follower: 1, area: 5e-324 }
+}
+
 test "a straight line has no lead at any scale" {
   scale = 1.0.ldexp(each(-1074, -545, -540, -538, -520, -490, 0, 510, 1000))
   line =
