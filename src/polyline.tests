@@ -116,15 +116,34 @@ test "a straight line has no lead at any scale" {
   expect Polyline<F64>.new(line).lead(0, 1) is none
 }
 
+fn exact_area(samples: [F64]) -> Fraction {
+  exact = samples.map(x => Fraction.from_float(x) else panic("a test's floats are finite"))
+  Polyline<Fraction>.from_samples(exact, 2).signed_area(0, 1)
+}
+
+fn expect_nearest_area(samples: List<F64>) {
+  path = Polyline<F64>.from_samples(samples, 2)
+  match exact_area(samples).to_float() {
+    some(nearest) => expect path.signed_area(0, 1) == nearest
+    none => expect path.signed_area(0, 1) fails :overflow
+  }
+}
+
 test "a float area is the exact one, rounded" (first: [i32; 6], rest: List<[i32; 2]>) {
   scale = each(-1060, -530, -490, 0, 485, 510, 990)
   numbers = first.list() + rest.flat_map(point => point.list())
-  samples = numbers.map(n => (F64(n) / 7.0).ldexp(scale))
-  exact = Polyline<Fraction>.from_samples(samples.filter_map(x => Fraction.from_float(x)), 2)
-  path = Polyline<F64>.from_samples(samples, 2)
-  match exact.signed_area(0, 1).mul(Fraction(2)).to_float() {
-    some(twice) => expect path.signed_area(0, 1) == twice / 2.0
-    none => expect path.signed_area(0, 1) fails :overflow
+  expect_nearest_area(numbers.map(n => (F64(n) / 7.0).ldexp(scale)))
+}
+
+// Each path is stretched until its area is where floats begin, gain their last bit, or end.
+test "an area at an edge of the floats is the exact one, rounded" (numbers: [i32; 8]) {
+  samples = numbers.list().map(n => F64(n) / 7.0)
+  (_, exponent) = (exact_area(samples).to_float() else panic("this area is small")).frexp()
+  for edge in [-1074, -1022, 1024] {
+    for target in edge - 2..=edge + 2 {
+      stretch = target - exponent
+      expect_nearest_area(List.filled_by(8, i => samples[i].ldexp((stretch + i % 2).floor_div(2))))
+    }
   }
 }
 
