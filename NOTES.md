@@ -17,7 +17,7 @@
 - A path of one point is allowed, and has the identity as its signature. A path of no points is refused, since it has no number of channels.
 - The depth is at least 1. Signatures that differ in channels or depth can't be joined or compared.
 - `without_beginning` can't tell whether the path did begin that way. If it didn't, the result is for a path that undoes the beginning and then follows the whole.
-- A float area that's too small for any float is zero, and gives no lead. One that's over half the largest float fails with `overflow`.
+- A float area is the float that's nearest to the true one. If that's zero there's no lead, and if the area is too large for a float the call fails with `overflow`.
 - A float is taken as the exact number that it holds. So decimal points that look collinear, such as (0.1, 0.3), (0.2, 0.6) and (0.3, 0.9), may have a tiny area and a lead, unless `noise` is set.
 - A channel never leads itself.
 - `Fraction(n, d)` and `div_int(d)` require a `d` above zero, and panic otherwise. For parts that come from outside, `Fraction.from_integers` returns none instead.

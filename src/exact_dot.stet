@@ -14,16 +14,26 @@ pub fn exact_dot(a: [F64], b: [F64]) -> F64 {
   for i, x in a {
     is_exact =
       x == 0.0 or b[i] == 0.0 or smallest_exact_product <= (x * b[i]).abs() <= F64.max_value()
-    if not is_exact { return dot_by_integers(a, b) }
+    if not is_exact { return dot_by_integers(a, b, 1) }
   }
 
   math.exact_dot(a, b)
 }
 
+// The same, for half of the sum.
+pub fn exact_half_dot(a: [F64], b: [F64]) -> F64 {
+  require a.size == b.size
+
+  // Halving a rounded sum is right, unless the sum overflowed or its half would be rounded again.
+  sum = exact_dot(a, b)
+  if sum == 0.0 or 2.0 * F64.smallest_normal() <= sum.abs() <= F64.max_value() { return sum / 2.0 }
+  dot_by_integers(a, b, 2)
+}
+
 // Every finite float is a whole number of units of 2^-unit_bits.
 const unit_bits = 1126
 
-fn dot_by_integers(a: [F64], b: [F64]) -> F64 {
+fn dot_by_integers(a: [F64], b: [F64], divisor: Int) -> F64 {
   var total = Integer.from_int(0)
   for i, x in a {
     (x_digits, x_shift) = in_units(x)
@@ -31,7 +41,7 @@ fn dot_by_integers(a: [F64], b: [F64]) -> F64 {
     total = total.add(Integer.from_i128(i128(x_digits) * y_digits).shl(x_shift + y_shift))
   }
 
-  total.divide_to_float(Integer.from_int(1).shl(2 * unit_bits)) else F64.nan()
+  total.divide_to_float(Integer.from_int(divisor).shl(2 * unit_bits)) else F64.nan()
 }
 
 // Returns (digits, shift), where x is digits * 2^shift units.

@@ -76,7 +76,7 @@ pub fn Polyline.signed_area(self, x: Int, y: Int) -> T fails Problem {
   if not (0 <= y < @channels) { fail :no_such_channel(y) }
 
   (across, up) = shoelace_factors(self, x, y)
-  area = T.dot(across, up).over(2)
+  area = T.half_dot(across, up)
   if not area.is_real() { fail :overflow }
   area
 }

@@ -1,6 +1,6 @@
 // The numbers that a path's coordinates can be: F64 for speed, or Fraction for exact answers.
 
-import ./exact_dot { exact_dot }
+import ./exact_dot { exact_dot, exact_half_dot }
 import ./fraction { Fraction }
 import ./rational { Rational }
 
@@ -37,6 +37,13 @@ pub trait Scalar: Owned + Copy + Equal {
   // products which cancel give exactly zero.
   dot(a: [Self], b: [Self]) -> Self uses nothing
     require a.size == b.size
+
+  // Returns half of that sum. A scalar that rounds should halve it first, and then round.
+  half_dot(a: [Self], b: [Self]) -> Self uses nothing {
+    require a.size == b.size
+
+    Self.dot(a, b).over(2)
+  }
 }
 
 pub fn Scalar.minus(self, other: Self) -> Self { @plus(other.negated()) }
@@ -50,6 +57,7 @@ pub F64 is Scalar {
   fn exceeds(self, other: F64) -> Bool { self > other }
   fn is_real(self) -> Bool { @is_finite() }
   fn dot(a: [F64], b: [F64]) -> F64 { exact_dot(a, b) }
+  fn half_dot(a: [F64], b: [F64]) -> F64 { exact_half_dot(a, b) }
 }
 
 pub Fraction is Scalar {
