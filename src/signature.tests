@@ -1,3 +1,4 @@
+import tasks
 import ./fraction { Fraction }
 import ./model { Channels, Depth, Steps, exact_signature, float_signature, origin, walk }
 
@@ -244,4 +245,9 @@ test "a logarithm that overflows is refused" {
   // The top terms are 1e309 / 6, which fits, but the logarithm's series needs 1e309 / 4.
   far = float_signature([[0.0, 0.0], [1e103, 1e103]], 3)
   expect far.log() fails :overflow
+}
+
+test "rebuilding a signature of one megabyte doesn't take dozens" {
+  log = Signature<F64>.identity(2, 16).log()
+  expect tasks.isolated(limits: tasks.Limits { memory: 16 << 20 }, () => log.exp().depth()) == 16
 }
