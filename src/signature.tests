@@ -251,3 +251,18 @@ test "rebuilding a signature of one megabyte doesn't take dozens" {
   log = Signature<F64>.identity(2, 16).log()
   expect tasks.isolated(limits: tasks.Limits { memory: 16 << 20 }, () => log.exp().depth()) == 16
 }
+
+// A caller can only check `term_count`, so no call may need much more room than the terms do.
+test "each call's memory is in proportion to the terms" {
+  (channels, depth) = each((2, 15), (3, 10), (4, 8), (10, 5), (300, 2))
+  limits = tasks.Limits { memory: 128 * tensor.term_count(channels, depth) }
+  samples = List.filled_by(3 * channels, i => F64(i * i % 7) / 8.0)
+  distance = tasks.isolated(limits: limits, () => {
+    signature = Signature.of(Polyline<F64>.from_samples(samples, channels), depth)
+    log = signature.log()
+    expect log.words().size == log.terms.size
+    signature.join(log.exp()).without_beginning(signature).squared_distance(signature)
+  })
+
+  expect distance < 1e-6
+}
