@@ -47,23 +47,22 @@ pub type Expansion = List<(Int, Int)>
 // 010 + 100. A bracket always has its own word once, and its other words come later in dictionary
 // order.
 pub fn each_bracket(channels: Int, depth: Int, visit: fn(Int, [Int], Expansion)) {
-  var shorter = Map<List<Int>, Expansion>()
-  for index, word in words(channels, depth) {
-    expansion = bracket(word, channels, shorter)
-    visit(index, word, expansion)
-    if word.size < depth { shorter[word] = expansion }
-  }
+  for index, word in words(channels, depth) { visit(index, word, bracket(word, channels)) }
 }
 
-// The standard bracket cuts a word before its longest proper suffix that's a Lyndon word.
-fn bracket(word: [Int], channels: Int, shorter: Map<List<Int>, Expansion>) -> Expansion {
-  for cut in 1..word.size {
-    right = shorter.get(word[cut..]) else continue
-    left = shorter.get(word[..cut]) else panic("both standard factors are Lyndon words")
-    return commutator(left, channels.pow(cut), right, channels.pow(word.size - cut))
+// The standard bracket cuts a word before its longest proper suffix that's a Lyndon word, which is
+// also its least. The two parts are worked out afresh, since keeping every shorter word's bracket
+// would take far more memory than the signature does.
+fn bracket(word: [Int], channels: Int) -> Expansion {
+  if word.size == 1 { return [(word[0], 1)] }
+
+  var cut = 1
+  for at in 2..word.size {
+    if word[at..] < word[cut..] { cut = at }
   }
 
-  [(word[0], 1)]
+  (left, right) = (bracket(word[..cut], channels), bracket(word[cut..], channels))
+  commutator(left, channels.pow(cut), right, channels.pow(word.size - cut))
 }
 
 // Returns left * right - right * left. Each comes with the size of its level.
