@@ -266,3 +266,14 @@ test "each call's memory is in proportion to the terms" {
 
   expect distance < 1e-6
 }
+
+test "one channel has one word in its logarithm, however deep that is" {
+  log = LogSignature<F64>.new(1, 1 << 40, [3.0])
+  expect tasks.isolated(limits: tasks.Limits { memory: 1 << 20 }, () => log.words()) == [[0]]
+}
+
+test "one channel's logarithm is no harder than its signature" {
+  signature = float_signature([[0.0], [3.0]], 2000)
+  expect tasks.isolated(limits: tasks.Limits { cpu: :total(2s) }, () => signature.log().terms)
+    == [3.0]
+}
