@@ -277,3 +277,23 @@ test "one channel's logarithm is no harder than its signature" {
   expect tasks.isolated(limits: tasks.Limits { cpu: :total(2s) }, () => signature.log().terms)
     == [3.0]
 }
+
+// A test counts steps for CPU time, so this limit is the same on any machine.
+test "with one channel, no call takes more than depth squared" {
+  (depth, limits) = (1500, tasks.Limits { cpu: :total(500ms) })
+  signature = tasks.isolated(limits: limits, () => float_signature([[0.0], [5.0], [3.0]], depth))
+  log = LogSignature<F64>.new(1, depth, [3.0])
+  distance = tasks.isolated(
+    limits: limits,
+    () => signature.squared_distance(
+      each(
+        log.exp(),
+        signature.log().exp(),
+        signature.reversed().reversed(),
+        signature.join(signature).without_beginning(signature),
+      )
+    ),
+  )
+
+  expect distance < 1e-12
+}
