@@ -13,7 +13,8 @@ LogSignature is Equal
 
 // Returns the compact logarithm, which is the tensor logarithm's terms at the Lyndon words.
 pub fn Signature.log(self) -> LogSignature<T> fails Problem {
-  full = @tensor.log()
+  // One channel's only term is its movement, which the series would take depth^3 steps to find.
+  full = if @channels() == 1 { @tensor } else { @tensor.log() }
   terms = lyndon.words(@channels(), @depth()).map(word => lyndon_term(full, word))
   if not terms.all(x => x.is_real()) { fail :overflow }
   LogSignature { channels: @channels(), depth: @depth(), terms }
@@ -45,6 +46,11 @@ pub fn LogSignature.new(channels: Int, depth: Int, take terms: List<T>) -> LogSi
 // Beyond a depth of about 10, the signature is very sensitive to these terms, and rounding them to
 // floats spoils it. At depth 16, its top levels can be wholly wrong. Use fractions there.
 pub fn LogSignature.exp(self) -> Signature<T> fails Problem {
+  // With one channel, it's the signature of a segment, which is far quicker than the series.
+  if @channels == 1 {
+    return Signature.of(Polyline<T>.from_samples([T.whole(0), @terms[0]], 1), @depth)
+  }
+
   // The whole logarithm is a sum of brackets. Each is added in the amount that puts its own word's
   // term right, which can't disturb an earlier word. Level 0 plays no part.
   var full = Tensor<T>.one(@channels, @depth)

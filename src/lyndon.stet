@@ -6,6 +6,7 @@
 pub fn words(channels: Int, depth: Int) -> List<List<Int>> {
   require channels >= 1, depth >= 1
 
+  if channels == 1 { return [[0]] }
   var found = List<List<Int>>(), word: List<Int> = [0]
   while not word.is_empty() {
     found.push(word)
