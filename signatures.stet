@@ -24,5 +24,8 @@ pub type Rational = rational.Rational
 // Returns how many terms a signature has. That grows quickly with the depth, so check it first if
 // the sizes come from outside.
 pub fn term_count(channels: Int, depth: Int) -> Size fails Problem {
+  claim succeeds == tensor.is_possible(channels, depth)
+  claim if succeeds { result == tensor.word_count(channels, depth) }
+
   tensor.term_count(channels, depth)
 }
