@@ -15,7 +15,7 @@ import ./words { is_word }
 pub type Point = List<Fraction>
 
 // In a straight segment, a word of k letters has the product of the movements along those letters,
-// divided by k!. With the next law, that fixes every term of every path.
+// divided by k!. With the next two laws, that fixes every term of every path.
 pub fn segment_has_its_formula(start: Point, end: Point, word: [Int], depth: Int) -> Bool
     fails Problem {
   spec step = step_from(values_of(start), values_of(end))
@@ -24,8 +24,7 @@ pub fn segment_has_its_formula(start: Point, end: Point, word: [Int], depth: Int
     succeeds and result
   }
 
-  segment = signature_of([start, end], depth)
-  found = segment.term(word) else return false
+  found = term_of([start, end], word, depth) else return false
   var expected = Fraction(1)
   proof series.opens([step], word[..0], 1)
   for done, channel in word {
@@ -35,12 +34,7 @@ pub fn segment_has_its_formula(start: Point, end: Point, word: [Int], depth: Int
     expected = end[channel].sub(start[channel]).div_int(done + 1).mul(expected)
   }
 
-  proof {
-    words.is_at_its_position(word, start.size)
-    tensor.term_is_known(segment.tensor, [step], word.size, words.position_of(word, start.size))
-    fraction.equals_by_value(found, expected)
-  }
-
+  proof fraction.equals_by_value(found, expected)
   found == expected
 }
 
@@ -66,6 +60,38 @@ pub fn joined_paths_multiply(points: [Point], cut: Int, depth: Int) -> Bool fail
   }
 
   joined == whole
+}
+
+// What that product is, as `term` reads it: a word's term is the sum, over the ways to cut the word
+// in two, of the first piece's term in the first part times the second's in the second.
+pub fn joined_terms_add_up(points: [Point], cut: Int, word: [Int], depth: Int) -> Bool
+    fails Problem {
+  require 0 <= cut < points.size
+
+  spec early = steps_of(points[..cut + 1])
+  spec late = steps_of(points[cut..])
+
+  claim if is_valid(points, depth) and word.size <= depth and is_word(word, points[0].size) {
+    succeeds and result
+  }
+
+  found = term_of(points, word, depth) else return false
+  var total = Fraction(0)
+  for at in 0..word.size + 1 {
+    invariant total.value() == series.cut_sum(early, late, word, 1, at)
+
+    head = term_of(points[..cut + 1], word[..at], depth) else return false
+    tail = term_of(points[cut..], word[at..], depth) else return false
+    total = total.add(head.mul(tail))
+  }
+
+  proof {
+    prove steps_of(points) == early + late
+    series.chen(early, late, word, 1)
+    fraction.equals_by_value(found, total)
+  }
+
+  found == total
 }
 
 // Moving a whole path changes nothing, so a joined path may start anywhere.
@@ -202,4 +228,23 @@ fn signature_of(points: [Point], depth: Int) -> Signature<Fraction> fails Proble
   path = Polyline<Fraction>.new(points)
   proof keeps_points(path, points)
   Signature.of(path, depth)
+}
+
+fn term_of(points: [Point], word: [Int], depth: Int) -> Fraction? fails Problem {
+  claim succeeds == is_valid(points, depth)
+  claim if succeeds {
+    (result is not none) == (word.size <= depth and is_word(word, points[0].size))
+  }
+
+  claim if succeeds and result is some(x) { x.value() == series.term(steps_of(points), word) }
+
+  whole = signature_of(points, depth)
+  found = try whole.term(word)
+  proof {
+    at = words.position_of(word, whole.channels())
+    words.is_at_its_position(word, whole.channels())
+    tensor.term_is_known(whole.tensor, steps_of(points), word.size, at)
+  }
+
+  found
 }

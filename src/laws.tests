@@ -13,6 +13,7 @@ test "each law's calls return" (steps: Steps, channels: Channels, depth: Depth, 
 
   at = Sim.below(points.size)
   expect joined_paths_multiply(points, at, depth) and removing_leaves_the_rest(points, at, depth)
+  expect joined_terms_add_up(points, at, List.filled_by(depth, i => i % channels), depth)
   if at < steps.size {
     expect extra_point_changes_nothing(points, at, Fraction(sixths, 6), depth)
   }
