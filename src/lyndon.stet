@@ -55,6 +55,8 @@ pub fn each_bracket(channels: Int, depth: Int, visit: fn(Int, [Int], Expansion))
 // also its least. The two parts are worked out afresh, since keeping every shorter word's bracket
 // would take far more memory than the signature does.
 fn bracket(word: [Int], channels: Int) -> Expansion {
+  decreases word.size
+
   if word.size == 1 { return [(word[0], 1)] }
 
   var cut = 1
@@ -62,6 +64,7 @@ fn bracket(word: [Int], channels: Int) -> Expansion {
     if word[at..] < word[cut..] { cut = at }
   }
 
+  // allow(deep-input): a Lyndon word has under 48 letters, or no list could hold its signature.
   (left, right) = (bracket(word[..cut], channels), bracket(word[cut..], channels))
   commutator(left, channels.pow(cut), right, channels.pow(word.size - cut))
 }
