@@ -3,6 +3,7 @@
 
 import ./src/fraction { Fraction, Ratio, dot_ratio, product, ratio_of }
 import ./src/polyline { Lead, Polyline, lead_for, shoelace_factors }
+import ./src/scalar { Scalar }
 
 // With fractions, the signed area is exactly the shoelace sum.
 pub fn exact_area(path: Polyline<Fraction>, x: Int, y: Int) -> Fraction {
@@ -55,6 +56,7 @@ pub fn exact_lead(path: Polyline<Fraction>, a: Int, b: Int, noise: Fraction) -> 
 
 // With floats, the answer follows `signed_area`, whose rounding is only tested.
 pub fn float_lead(path: Polyline<F64>, a: Int, b: Int, noise: F64) -> Lead<F64>? {
+  claim succeeds == (noise.is_finite() and noise >= 0.0 and path.signed_area(a, b) returns _)
   claim if succeeds { follows_area(result, path.signed_area(a, b), a, b, noise) }
 
   lead = path.lead(a, b, noise)
@@ -62,6 +64,9 @@ pub fn float_lead(path: Polyline<F64>, a: Int, b: Int, noise: F64) -> Lead<F64>?
   proof float_decision(area, a, b, noise)
   lead
 }
+
+// The claims about input say `is_real`, as the code does. For a float, that's just being finite.
+pub proof fn real_means_finite(x: F64) { claim x.is_real() == x.is_finite() }
 
 // Whether the answer is the right one for this area. A lead needs an area that's above the noise.
 spec fn follows_area(answer: Lead<F64>?, area: F64, a: Int, b: Int, noise: F64) -> Bool {
