@@ -137,6 +137,7 @@ fn Steps.apply(self, take x: Nat, take y: Nat) -> (Nat, Nat) {
   spec old_ys = ys
   var x_carry = 0, y_carry = 0
   for i in 0..xs.size {
+    // The limbs from i on are untouched.
     invariant xs[i..] == old_xs[i..] and ys[i..] == old_ys[i..]
 
     // With its carry, each number's finished limbs are its sum over the old ones.

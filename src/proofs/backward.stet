@@ -11,6 +11,8 @@ pub proof fn retracing_cancels(steps: [Step]) {
 
   (v, rest) = (steps[0], steps[1..])
   retracing_cancels(rest)
+
+  // The first step is the last to be undone.
   prove backward(steps) == backward(rest) + [opposite(v)]
   step_cancels(v)
 
@@ -60,6 +62,8 @@ pub proof fn backward_mirrors(steps: [Step], word: [Int]) {
   }
 
   (v, rest) = (steps[0], steps[1..])
+
+  // The first step is the last to be undone.
   prove backward(steps) == backward(rest) + [opposite(v)] and steps == [v] + rest
   chen(backward(rest), [opposite(v)], word, 1)
   chen([v], rest, word.reversed(), 1)

@@ -47,7 +47,6 @@ pub proof fn zero_and_one(x: Rational) {
 
   are_the_same(x.plus(whole(0)), x.top, x.bottom, x, x.top, x.bottom)
   are_the_same(x.times(whole(0)), 0, 1, whole(0), 0, 1)
-  are_the_same(x.times(whole(1)), x.top, x.bottom, x, x.top, x.bottom)
 }
 
 pub proof fn sums_regroup(x: Rational, y: Rational, z: Rational) {
