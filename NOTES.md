@@ -3,6 +3,9 @@
 ## Open questions
 - **Which logarithm is "compact"?** The spec names no basis. The package keeps the logarithm's coefficients at Lyndon words, which is the fewest numbers that lose nothing. Some libraries give coordinates in the basis of Lyndon brackets instead. The two always agree up to depth 2, and can differ beyond it.
 - **What does a lead mean for channels that move in opposite directions?** The spec ties a lead to the signed area, and so does the package. If one channel is a delayed and negated copy of the other, the area's sign flips, and the copy is named as the leader. The caller has to negate such a channel first.
+- **Should a deep `log.exp()` in floats be refused?** It's allowed, and from a depth of about 16 its answer can be wholly wrong with no failure. A refusal would need a limit on the depth, which would also stop the paths that come out well. A logarithm is also the only way to restore a stored signature, so a deep one in floats can't be stored faithfully. A way to build a signature from its own terms would mend that, but couldn't tell whether they were a signature's.
+- **Should there be a limit on a signature's size?** The spec gives none, so sizes are refused only if no list could hold them. Two channels at depth 46 are accepted, and then stop the program for lack of memory. The alternative is a limit that the caller can raise.
+- **Should a fraction accept a negative denominator?** `Fraction(n, d)` and `div_int(d)` require a `d` above zero, and panic otherwise. For parts that come from outside, `Fraction.from_integers` returns none instead. The alternative is to read `Fraction(1, -2)` as -1/2, and refuse only zero.
 
 ## Rules that must always hold
 1. With exact scalars, the signature of two joined paths is the product of their signatures.
@@ -20,4 +23,4 @@
 - A float area is the float that's nearest to the true one. If that's zero there's no lead, and if the area is too large for a float the call fails with `overflow`.
 - A float is taken as the exact number that it holds. So decimal points that look collinear, such as (0.1, 0.3), (0.2, 0.6) and (0.3, 0.9), may have a tiny area and a lead, unless `noise` is set.
 - A channel never leads itself.
-- `Fraction(n, d)` and `div_int(d)` require a `d` above zero, and panic otherwise. For parts that come from outside, `Fraction.from_integers` returns none instead.
+- A float signature, logarithm or distance fails with `overflow` if a number on the way to it is too large, even where the answer would fit.

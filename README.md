@@ -55,11 +55,13 @@ A lead assumes that the two channels rise and fall together. If one mirrors the 
 
 Floats are over a hundred times as fast, but they round. An error is in proportion to the largest terms that went into a result, so `without_beginning` loses digits if the beginning is much larger than the rest. Areas and leads are the exception: they're worked out exactly from the points, and rounded at the end.
 
-Beyond a depth of about 10, use fractions if you need `log.exp()`. It's so sensitive there that rounding the logarithm's terms spoils it. On paths in the unit square, a round trip in floats was off by 1e-15 at depth 10, by 1e-9 at depth 14, and by more than 1 at depth 16.
+Beyond a depth of about 10, use fractions if you need `log.exp()`. It's so sensitive there that the rounding in a float logarithm spoils it, and the call doesn't fail. On paths in the unit square, a round trip in floats was off by 1e-15 at depth 10, by 1e-9 at depth 14, and by more than 1 at depth 16.
 
 ## Size and speed
 
-A signature has channels + channels² + … + channels^depth terms, and each point takes time in proportion to that, or to depth² if there's just one channel. The package sets no limit short of what a list can hold, so check `term_count` if the sizes come from outside. These times are from bench/main.stet, on one core.
+A signature has channels + channels² + … + channels^depth terms, and each point takes time in proportion to that, or to depth² if there's just one channel. With floats, a call on a signature or a logarithm takes memory in proportion to the terms, but the time of `log.exp()` grows faster: with two channels it triples for each level, and is 3 s at depth 18.
+
+The package sets no limit short of what a list can hold, and a signature that doesn't fit in memory stops the program. So check `term_count` and the depth if the sizes come from outside. These times are from bench/main.stet, on one core.
 
 | Scalars | Points | Channels | Depth | Terms | Signature | Logarithm |
 |-|-:|-:|-:|-:|-:|-:|
@@ -73,7 +75,7 @@ A signature has channels + channels² + … + channels^depth terms, and each poi
 Each proof is about calls that return or fail. That a call doesn't panic, or run forever, is only tested. The proofs rely on the claims of Stet's `big` and standard libraries.
 
 **Proved of signatures with fractions** (src/laws.stet), for any path, any number of channels and any depth whose terms fit in a list. For paths of the same channels and depth, none of these calls fails, and the answers are `==`.
-- Joined paths have the product of their signatures, and removing a beginning leaves the signature of the rest.
+- Joined paths have the product of their signatures: a word's `term` is the sum, over the ways to cut it in two, of the first piece's term in one path times the second's in the next. Removing a beginning leaves the signature of the rest.
 - A path followed by its reverse gives the identity, and `reversed` gives the signature of the points in the opposite order.
 - An extra point along a straight segment changes nothing, and nor does moving the whole path.
 - For a straight segment, `term` gives a word of k letters the product of the movements along them, divided by k!. With the first law, that fixes every term of every path.
@@ -81,10 +83,10 @@ Each proof is about calls that return or fail. That a call doesn't panic, or run
 
 **Proved of areas and leads** (proved.stet):
 - With fractions, the signed area is exactly what the shoelace formula gives. A lead is reported exactly when the size of that area is above `noise`, so never when it's zero, and the area's sign picks the leader.
-- With floats, a lead follows what `signed_area` returns in the same way. That this is the true area, rounded, is only tested.
+- With floats, a lead follows what `signed_area` returns in the same way, and fails only if that does or `noise` is negative or not finite. That `signed_area` gives the float nearest to the true area is only tested.
 
-**Proved of fractions and input** (the claims in src/):
-- Adding, subtracting, multiplying, dividing and ordering fractions gives the exact answer. A fraction is always in lowest terms, and two are `==` exactly when they're the same number.
+**Proved of fractions and input** (the claims in src/ and signatures.stet):
+- Adding, subtracting, multiplying and ordering fractions, and dividing one by a whole number above zero, gives the exact answer. A fraction is always in lowest terms, and two are `==` exactly when they're the same number.
 - `Polyline.new` and `from_samples` accept exactly the inputs that are one or more whole points of finite numbers, and keep them unchanged.
 - `term_count` gives channels + … + channels^depth. It fails only if a size is below 1, or the count reaches the limit on a list's size.
 - `LogSignature.new` accepts exactly the finite terms that are as many as it expects, for sizes that `term_count` allows, and keeps them unchanged. That it expects one for each Lyndon word is only tested.
@@ -95,6 +97,7 @@ Each proof is about calls that return or fail. That a call doesn't panic, or run
 - Everything about the values of `log` and `exp`. With fractions, a logarithm matches a slow model of its series, and the signature can be rebuilt from it. Generated paths go up to 3 channels and depth 4, and fixed ones go wider and deeper.
 - That the proved terms are the path's iterated integrals, by a slow model that integrates the definition, and that `terms` lists them in order.
 - That signatures, joins, logarithms and distances in floats come close to the exact ones. No law is proved for floats, which round.
-- That a float area is rounded from the exact one. Its sums of products are compared with fractions at every scale of float.
+- That a float area is the nearest one to the exact area. It and its sums of products are compared with fractions, from the smallest floats to the largest.
+- That memory is in proportion to the terms, and that no call on one channel's signature takes more than depth².
 - Converting fractions to and from floats, and printing them.
 - Which `Problem` a refusal gives.
