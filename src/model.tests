@@ -3,6 +3,7 @@
 
 import ./fraction { Fraction }
 import ./polyline { Polyline }
+import ./scalar { Scalar }
 import ./signature { Signature }
 
 pub type Channels = Int where 1 <= it <= 3
@@ -119,3 +120,22 @@ fn power_term(points: Points, word: [Int], n: Int) -> Fraction {
 
   total
 }
+
+// A scalar of a caller's own. It's as large and as fast as a float, and rounds in the same way.
+pub data OwnScalar { value: F64 }
+
+pub OwnScalar is Scalar {
+  fn whole(n: Int) -> OwnScalar { own(F64(n)) }
+  fn plus(self, other: OwnScalar) -> OwnScalar { own(@value + other.value) }
+  fn negated(self) -> OwnScalar { own(0.0 - @value) }
+  fn times(self, other: OwnScalar) -> OwnScalar { own(@value * other.value) }
+  fn over(self, divisor: Int) -> OwnScalar { own(@value / F64(divisor)) }
+  fn exceeds(self, other: OwnScalar) -> Bool { @value > other.value }
+  fn is_real(self) -> Bool { @value.is_finite() }
+
+  fn dot(a: [OwnScalar], b: [OwnScalar]) -> OwnScalar {
+    own(F64.dot(a.map(x => x.value), b.map(x => x.value)))
+  }
+}
+
+pub fn own(value: F64) -> OwnScalar { OwnScalar { value } }

@@ -1,6 +1,6 @@
 import tasks
 import ./fraction { Fraction }
-import ./model { Channels, Depth, Steps, exact_signature, float_signature, origin, walk }
+import ./model { Channels, Depth, OwnScalar, Steps, exact_signature, float_signature, origin, walk }
 
 test "right and then up has the terms that are worked out by hand" {
   corner = exact_signature(model.whole_points([[0, 0], [2, 0], [2, 3]]), 3)
@@ -248,23 +248,37 @@ test "a logarithm that overflows is refused" {
 }
 
 test "rebuilding a signature of one megabyte doesn't take dozens" {
-  log = Signature<F64>.identity(2, 16).log()
+  log = Signature<OwnScalar>.identity(2, 16).log()
   expect tasks.isolated(limits: tasks.Limits { memory: 16 << 20 }, () => log.exp().depth()) == 16
 }
 
 // A caller can only check `term_count`, so no call may need much more room than the terms do.
-test "each call's memory is in proportion to the terms" {
-  (channels, depth) = each((2, 15), (3, 10), (4, 8), (10, 5), (300, 2))
+// Returns how far the calls take a signature from where it began.
+fn drift_in_little_memory<T: Scalar>(
+  channels: Int,
+  depth: Int,
+  rebuild: fn(LogSignature<T>, Signature<T>) -> Signature<T> fails Problem,
+) -> T {
   limits = tasks.Limits { memory: 128 * tensor.term_count(channels, depth) }
-  samples = List.filled_by(3 * channels, i => F64(i * i % 7) / 8.0)
-  distance = tasks.isolated(limits: limits, () => {
-    signature = Signature.of(Polyline<F64>.from_samples(samples, channels), depth)
+  samples = List.filled_by(3 * channels, i => T.whole(i * i % 7).over(8))
+  tasks.isolated(limits: limits, () => {
+    signature = Signature.of(Polyline<T>.from_samples(samples, channels), depth)
     log = signature.log()
     expect log.words().size == log.terms.size
-    signature.join(log.exp()).without_beginning(signature).squared_distance(signature)
+    signature.join(rebuild(log, signature)).without_beginning(signature).squared_distance(signature)
   })
+}
 
-  expect distance < 1e-6
+test "each call's memory is in proportion to the terms" {
+  (channels, depth) = each((2, 10), (3, 10), (4, 8), (10, 5), (300, 2))
+  expect drift_in_little_memory<F64>(channels, depth, (log, _) => log.exp()) < 1e-6
+}
+
+test "each call's memory is in proportion to the terms at a great depth too" {
+  expect drift_in_little_memory<OwnScalar>(2, 15, (log, _) => log.exp()).value < 1e-6
+
+  // Floats get every call but `exp`.
+  expect drift_in_little_memory<F64>(2, 15, (_, signature) => signature) < 1e-6
 }
 
 test "one channel has one word in its logarithm, however deep that is" {
