@@ -223,6 +223,15 @@ test "a deep logarithm loses nothing" {
   expect model.are_near(floats.log().exp().terms(), signature.terms())
 }
 
+const corner_points: List<List<F64>> = [[0.0, 0.0], [2.0, 0.0], [2.0, 3.0]]
+
+test "a deep float logarithm is given, but its exp is refused" {
+  (depth, count) = each((14, 2538), (11, 412))
+  log = float_signature(corner_points, depth).log()
+  expect log.terms.size == count and log.terms[..3] == [2.0, 3.0, 3.0]
+  expect log.exp() fails _
+}
+
 test "any terms are the logarithm of a signature" (numbers: [model.Numerator; 14]) {
   log = LogSignature<Fraction>.new(2, 5, numbers.map(n => Fraction(n, 2)))
   signature = log.exp()
