@@ -1,3 +1,6 @@
+// Beyond this depth, the rounding in a float logarithm spoils the signature that's rebuilt from it.
+pub const max_float_exp_depth = 10
+
 // Why a call was refused. Points and channels are counted from 0.
 pub type Problem =
   | no_points
@@ -18,6 +21,8 @@ pub type Problem =
   | expected_terms(Int)
   // A float in the answer, or on the way to it, is too large.
   | overflow
+  // A float logarithm of two or more channels is too deep for `exp` to rebuild its signature.
+  | too_deep_for_floats
 
 pub Problem is Shown {
   fn text(self) -> Text {
@@ -33,6 +38,8 @@ pub Problem is Shown {
       :different_shapes => "the signatures need the same number of channels and the same depth"
       :expected_terms(count) => "that logarithm needs {count.with_noun("term", "terms")}"
       :overflow => "the answer is too large for a float: scale the path down, or use fractions"
+      :too_deep_for_floats => "floats can't rebuild a signature from its logarithm beyond depth "
+        + "{max_float_exp_depth}: use fractions, from the points onward"
     }
   }
 }

@@ -229,7 +229,32 @@ test "a deep float logarithm is given, but its exp is refused" {
   (depth, count) = each((14, 2538), (11, 412))
   log = float_signature(corner_points, depth).log()
   expect log.terms.size == count and log.terms[..3] == [2.0, 3.0, 3.0]
-  expect log.exp() fails _
+  expect log.exp() fails :too_deep_for_floats
+}
+
+type GreatDepth = Int where 8 <= it <= 14
+
+// On a path of some length, no term of k letters can be above length^k / k!. A term that comes back
+// has to be within a thousandth of that.
+test "a float round trip is refused, or comes close" (steps: Steps, depth: GreatDepth) {
+  points = walk(origin(2), steps).map(model.to_floats)
+  signature = float_signature(points, depth)
+  rebuilt = signature.log().exp() catch :too_deep_for_floats { return }
+
+  var length = 0.0, tolerance = 1e-3
+  for at in 1..points.size {
+    length += max(
+      (points[at][0] - points[at - 1][0]).abs(),
+      (points[at][1] - points[at - 1][1]).abs(),
+    )
+  }
+
+  for k in 1..=depth {
+    tolerance *= length / F64(k)
+    for at, term in signature.tensor.levels[k] {
+      expect rebuilt.tensor.levels[k][at].is_near(term, tolerance)
+    }
+  }
 }
 
 test "any terms are the logarithm of a signature" (numbers: [model.Numerator; 14]) {
