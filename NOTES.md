@@ -3,7 +3,6 @@
 ## Open questions
 - **Which logarithm is "compact"?** The spec names no basis. The package keeps the logarithm's coefficients at Lyndon words, which is the fewest numbers that lose nothing. Some libraries give coordinates in the basis of Lyndon brackets instead. The two always agree up to depth 2, and can differ beyond it.
 - **What does a lead mean for channels that move in opposite directions?** The spec ties a lead to the signed area, and so does the package. If one channel is a delayed and negated copy of the other, the area's sign flips, and the copy is named as the leader. The caller has to negate such a channel first.
-- **Should a deep `log.exp()` in floats be refused?** It's allowed, and from a depth of about 16 its answer can be wholly wrong with no failure. A refusal would need a limit on the depth, which would also stop the paths that come out well. A logarithm is also the only way to restore a stored signature, so a deep one in floats can't be stored faithfully. A way to build a signature from its own terms would mend that, but couldn't tell whether they were a signature's.
 - **Should there be a limit on a signature's size?** The spec gives none, so sizes are refused only if no list could hold them. Two channels at depth 46 are accepted, and then stop the program for lack of memory. The alternative is a limit that the caller can raise.
 - **Should a fraction accept a negative denominator?** `Fraction(n, d)` and `div_int(d)` require a `d` above zero, and panic otherwise. For parts that come from outside, `Fraction.from_integers` returns none instead. The alternative is to read `Fraction(1, -2)` as -1/2, and refuse only zero.
 
@@ -12,9 +11,10 @@
 2. With exact scalars, a path followed by its reverse gives the identity, and removing a known beginning leaves the signature of the rest.
 3. With exact scalars, extra points along a straight segment change nothing.
 4. A lead is reported only when the signed area is nonzero. Rounding never invents a lead or swaps the leader.
-5. The compact logarithm loses nothing: with exact scalars, the signature can be rebuilt from it.
+5. The compact logarithm loses nothing: with exact scalars, the signature can be rebuilt from it, at any depth.
 6. Exact scalars never round or overflow, and `==` on fractions compares their values.
 7. Bad input is refused with a reason, and no answer ever holds a NaN or an infinity.
+8. In floats, with two or more channels and a depth above 10, `exp()` never gives a signature. That limit refuses no other call.
 
 ## Other rules
 - A path of one point is allowed, and has the identity as its signature. A path of no points is refused, since it has no number of channels.

@@ -41,7 +41,7 @@ Channels are counted from 0. A *word* is a list of channels, and a signature has
 | `s.without_beginning(beginning)` | The signature of the rest of the path |
 | `s.squared_distance(other)` | The sum of the squared differences of the terms |
 | `s.log()` | The compact logarithm, whose `terms` belong to the Lyndon words in its `words()` |
-| `log.exp()` | The signature again |
+| `log.exp()` | The signature again. In floats with two or more channels, only up to depth 10 |
 | `LogSignature<T>.new(channels, depth, terms)` | A logarithm whose terms you had stored |
 | `term_count(channels, depth)` | How many terms a signature would have |
 
@@ -55,11 +55,23 @@ A lead assumes that the two channels rise and fall together. If one mirrors the 
 
 Floats are over a hundred times as fast, but they round. An error is in proportion to the largest terms that went into a result, so `without_beginning` loses digits if the beginning is much larger than the rest. Areas and leads are the exception: they're worked out exactly from the points, and rounded at the end.
 
-Beyond a depth of about 10, use fractions if you need `log.exp()`. It's so sensitive there that the rounding in a float logarithm spoils it, and the call doesn't fail. On paths in the unit square, a round trip in floats was off by 1e-15 at depth 10, by 1e-9 at depth 14, and by more than 1 at depth 16.
+With floats and two or more channels, `log.exp()` fails with `too_deep_for_floats` at any depth above 10, because the rounding in the logarithm would spoil the signature. `log()`, `words()` and `LogSignature.new` work at any depth, since a deep logarithm is still good for comparing. Fractions, one channel and a `Scalar` of your own have no limit, even if yours rounds.
+
+To rebuild a deeper signature, use fractions from the points onward. Turning a float logarithm's terms into fractions keeps their rounding, and gives the same wrong signature without failing.
+
+Even at depth 10, `log().exp()` in floats loses digits. These are the worst errors that were seen in any term, on paths of 2 or 3 channels in a square or cube of each size. They aren't bounds: 4 channels reached 1.2e-3 of the largest term.
+
+| Size of the path | Error | As a share of the largest term |
+|-:|-:|-:|
+| 1 | 2e-10 | 2e-10 |
+| 10 | 2 | 7e-4 |
+| 100 | 2e10 | 8e-4 |
+
+The last column leaves out paths that retrace themselves. Their terms cancel, so the error can be larger than any of them.
 
 ## Size and speed
 
-A signature has channels + channels² + … + channels^depth terms, and each point takes time in proportion to that, or to depth² if there's just one channel. With floats, a call on a signature or a logarithm takes memory in proportion to the terms, but the time of `log.exp()` grows faster: with two channels it triples for each level, and is 3 s at depth 18.
+A signature has channels + channels² + … + channels^depth terms, and each point takes time in proportion to that, or to depth² if there's just one channel. With floats, a call on a signature or a logarithm takes memory in proportion to the terms, but the time of `log.exp()` grows faster: with two channels it triples for each level, and at depth 10 it takes about 1 s with four channels and 10 s with five.
 
 The package sets no limit short of what a list can hold, and a signature that doesn't fit in memory stops the program. So check `term_count` and the depth if the sizes come from outside. These times are from bench/main.stet, on one core.
 
@@ -85,6 +97,8 @@ Each proof is about calls that return or fail. That a call doesn't panic, or run
 - With fractions, the signed area is exactly what the shoelace formula gives. A lead is reported exactly when the size of that area is above `noise`, so never when it's zero, and the area's sign picks the leader.
 - With floats, a lead follows what `signed_area` returns in the same way, and fails only if that does or `noise` is negative or not finite. That `signed_area` gives the float nearest to the true area is only tested.
 
+**Proved of the limit on `log.exp()`** (proved.stet): with floats, it fails with `too_deep_for_floats` exactly when there are two or more channels and the depth is above 10. With fractions, it never fails that way.
+
 **Proved of fractions and input** (the claims in src/ and signatures.stet):
 - Adding, subtracting, multiplying and ordering fractions, and dividing one by a whole number above zero, gives the exact answer. A fraction is always in lowest terms, and two are `==` exactly when they're the same number.
 - `Polyline.new` and `from_samples` accept exactly the inputs that are one or more whole points of finite numbers, and keep them unchanged.
@@ -97,6 +111,7 @@ Each proof is about calls that return or fail. That a call doesn't panic, or run
 - Everything about the values of `log` and `exp`. With fractions, a logarithm matches a slow model of its series, and the signature can be rebuilt from it. Generated paths go up to 3 channels and depth 4, and fixed ones go wider and deeper.
 - That the proved terms are the path's iterated integrals, by a slow model that integrates the definition, and that `terms` lists them in order.
 - That signatures, joins, logarithms and distances in floats come close to the exact ones. No law is proved for floats, which round.
+- That a float `log().exp()` comes close wherever it isn't refused, that the refusal comes before the work, and that a `Scalar` of your own has no limit.
 - That a float area is the nearest one to the exact area. It and its sums of products are compared with fractions, from the smallest floats to the largest.
 - That memory is in proportion to the terms, and that no call on one channel's signature takes more than depth².
 - Converting fractions to and from floats, and printing them.

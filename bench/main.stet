@@ -24,7 +24,7 @@ fn measure<T: Scalar>(kind: Str, points: Int, channels: Int, depth: Int) {
   _ = timed("join", () => signature.join(signature))
   _ = timed("reversed", () => signature.reversed())
   log = timed("log", () => signature.log())
-  _ = timed("exp", () => log.exp())
+  _ = timed("exp", () => log.exp()) catch :too_deep_for_floats { Console.print("  exp: refused") }
   area = timed("signed area", () => path.signed_area(0, 1))
   if log.terms[channels] != area { panic("the logarithm and the path disagree about the area") }
 }
@@ -33,6 +33,7 @@ fn main() {
   measure<F64>("floats", 1_000_000, 2, 4)
   measure<F64>("floats", 1_000_000, 3, 5)
   measure<F64>("floats", 10_000, 10, 5)
+  measure<F64>("floats", 1_000, 2, 10)
   measure<F64>("floats", 1_000, 2, 14)
   measure<Fraction>("fractions", 10_000, 3, 4)
 }

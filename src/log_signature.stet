@@ -7,7 +7,7 @@ pub type LogSignature<T: Scalar> {
   pub readonly depth: Int,
   pub readonly terms: List<T>,
 }
-  claim @terms.all(x => x.is_real())
+  claim @channels >= 1 and @terms.all(x => x.is_real())
 
 LogSignature is Equal
 
@@ -43,13 +43,16 @@ pub fn LogSignature.new(channels: Int, depth: Int, take terms: List<T>) -> LogSi
 
 // Returns the signature that has this logarithm.
 //
-// Beyond a depth of about 10, the signature is very sensitive to these terms, and rounding them to
-// floats spoils it. At depth 16, its top levels can be wholly wrong. Use fractions there.
+// A deep signature is very sensitive to these terms, and rounding them spoils it. So with floats
+// and two or more channels, a depth above 10 fails with `too_deep_for_floats`. Use fractions there,
+// from the points onward, since turning a float logarithm into fractions keeps its rounding.
 pub fn LogSignature.exp(self) -> Signature<T> fails Problem {
   // With one channel, it's the signature of a segment, which is far quicker than the series.
   if @channels == 1 {
     return Signature.of(Polyline<T>.from_samples([T.whole(0), @terms[0]], 1), @depth)
   }
+
+  if T.is_float and @depth > max_float_exp_depth { fail :too_deep_for_floats }
 
   // The whole logarithm is a sum of brackets. Each is added in the amount that puts its own word's
   // term right, which can't disturb an earlier word. Level 0 plays no part.

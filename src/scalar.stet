@@ -5,6 +5,9 @@ import ./fraction { Fraction }
 import ./rational { Rational }
 
 pub trait Scalar: Owned + Copy + Equal {
+  // True only of F64, for which `LogSignature.exp` limits the depth. Other scalars leave it out.
+  const is_float: Bool = false
+
   // A scalar that never rounds says so, and says which number each of its values is. These two are
   // only for proofs, and the signatures' laws follow from the claims below.
   spec is_exact() -> Bool { false }
@@ -49,6 +52,8 @@ pub trait Scalar: Owned + Copy + Equal {
 pub fn Scalar.minus(self, other: Self) -> Self { @plus(other.negated()) }
 
 pub F64 is Scalar {
+  is_float = true
+
   fn whole(n: Int) -> F64 { F64(n) }
   fn plus(self, other: F64) -> F64 { self + other }
   fn negated(self) -> F64 { 0.0 - self }  // Unlike -self, this never makes a negative zero.

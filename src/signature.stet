@@ -2,7 +2,7 @@ part log_signature
 
 import ./lyndon
 import ./polyline { Polyline }
-import ./problem { Problem }
+import ./problem { Problem, max_float_exp_depth }
 import ./rational { Rational }
 import ./scalar { Scalar }
 import ./series { steps_between }

@@ -232,6 +232,57 @@ test "a deep float logarithm is given, but its exp is refused" {
   expect log.exp() fails :too_deep_for_floats
 }
 
+test "a deep float exp is refused whatever its terms" {
+  log = each(
+    LogSignature<F64>.new(2, 11, List.filled(412, 0.0)),
+    LogSignature<F64>.new(2, 11, List.filled(412, 1e200)),
+    float_signature([[0.0, 0.0, 0.0], [1.0, 2.0, 3.0]], 11).log(),
+  )
+
+  expect log.words().size == log.terms.size
+  expect log.exp() fails :too_deep_for_floats
+}
+
+test "a deep float exp is refused before it does the work" {
+  log = LogSignature<F64>.new(2, 20, List.filled(lyndon.count(2, 20), 1.0))
+  tasks.isolated(limits: tasks.Limits { memory: 64 << 10, cpu: :total(1ms) }, () => {
+    expect log.exp() fails :too_deep_for_floats
+  })
+}
+
+expect "{Problem.too_deep_for_floats}"
+  == "floats can't rebuild a signature from its logarithm beyond depth 10: use fractions, from the points onward"
+
+test "floats are rebuilt at depth 10" {
+  signature = float_signature(corner_points, 10)
+  (expected, rebuilt) = (signature.terms(), signature.log().exp().terms())
+  expect rebuilt.size == expected.size
+  for at, term in expected { expect rebuilt[at].is_near(term, 1e-6) }
+}
+
+test "a round trip at depth 10 is as close as the README says" {
+  (size, error, share) = each((1.0, 2e-10, 2e-10), (10.0, 2.0, 7e-4), (100.0, 2e10, 8e-4))
+
+  // A segment near the diagonal is among the worst shapes.
+  end = each([0.9887, 0.9815], [0.9622, 0.9835], [0.8543, 0.853]).map(x => x * size)
+  signature = float_signature([[0.0, 0.0], end], 10)
+  (expected, rebuilt) = (signature.terms(), signature.log().exp().terms())
+  largest = expected.max() else panic("a signature has terms")
+  for at, term in expected {
+    expect rebuilt[at].is_near(term, min(error, share * largest))
+  }
+}
+
+test "fractions have no limit on the depth" {
+  signature = exact_signature(model.whole_points([[0, 0], [2, 0], [2, 3]]), 12)
+  expect signature.log().exp() == signature
+}
+
+test "one channel has no limit on the depth" {
+  terms = LogSignature<F64>.new(1, 20, [-3.0]).exp().terms()
+  expect terms.size == 20 and terms[..4] == [-3.0, 4.5, -4.5, 3.375]
+}
+
 type GreatDepth = Int where 8 <= it <= 14
 
 // On a path of some length, no term of k letters can be above length^k / k!. A term that comes back
