@@ -19,6 +19,20 @@ test "a large fraction can be restored from its parts" {
   expect Fraction.from_integers(large.numerator, Integer.from_int(each(0, -1))) is none
 }
 
+test "a negative denominator gives its sign to the numerator" {
+  expect Fraction(1, -2) == Fraction(-1, 2)
+  expect "{Fraction(1, -2)} {Fraction(-6, -4)} {Fraction(0, -5)}" == "-1/2 3/2 0"
+}
+
+expect "{Fraction(3, 4).div_int(-6)}" == "-1/8"
+expect Fraction.from_integers(Integer.from_int(4), Integer.from_int(-6)) == Fraction(-2, 3)
+
+test "the smallest Int can be a denominator or a divisor" {
+  m = Int.min_value()
+  expect "{each(Fraction(1, m), Fraction(1).div_int(m))}" == "-1/9223372036854775808"
+  expect "{Fraction(m, -1)} {Fraction(m, m)}" == "9223372036854775808 1"
+}
+
 type Positive = Int where it > 0
 
 test "equal values are ==, however they were reached" (a: Int, b: Positive, c: Int, d: Positive) {
