@@ -42,7 +42,7 @@ pub fn Fraction.new(numerator: Int, denominator: Int = 1) -> Fraction {
 
 // Makes a fraction from parts of any size, or returns none unless the denominator is above zero.
 pub fn Fraction.from_integers(numerator: Integer, denominator: Integer) -> Fraction? {
-  claim (result is not none) == (denominator.value() > 0)
+  claim (result is not none) == (denominator.value() != 0)
   claim if result is some(made) { made.is_ratio(numerator.value(), denominator.value()) }
 
   if denominator.compare(Integer.from_int(0)) <= 0 { return none }

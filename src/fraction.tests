@@ -1,3 +1,6 @@
+import sim
+import tasks
+
 expect "{Fraction(-6, 8)} {Fraction(10, 2)} {Fraction(0, 7)}" == "-3/4 5 0"
 expect Fraction(1, 6).add(Fraction(1, 3)) == Fraction(1, 2)
 expect Fraction(1, 6).sub(Fraction(1, 6)) == Fraction(0)
@@ -16,7 +19,9 @@ test "a fraction can outgrow an Int and a float" {
 test "a large fraction can be restored from its parts" {
   large = Fraction(Int.max_value(), 3).mul(Fraction(-5, Int.max_value() - 1)).div_int(1 << 62)
   expect Fraction.from_integers(large.numerator.mul_int(6), large.denominator.mul_int(6)) == large
-  expect Fraction.from_integers(large.numerator, Integer.from_int(each(0, -1))) is none
+  expect Fraction.from_integers(large.numerator.neg(), large.denominator.neg()) == large
+  expect Fraction.from_integers(large.numerator, Integer.from_int(-1)) == large.neg()
+  expect Fraction.from_integers(large.numerator, Integer.from_int(0)) is none
 }
 
 test "a negative denominator gives its sign to the numerator" {
@@ -33,9 +38,34 @@ test "the smallest Int can be a denominator or a divisor" {
   expect "{Fraction(m, -1)} {Fraction(m, m)}" == "9223372036854775808 1"
 }
 
-type Positive = Int where it > 0
+test "zero is never a denominator" {
+  sim.allow_panics(2)
+  expect Fraction.from_integers(Integer.from_int(each(4, 0)), Integer.from_int(0)) is none
+  expect tasks.isolated(() => Fraction(4, 0)) fails tasks.StopReport { .. }
+  expect tasks.isolated(() => Fraction(4).div_int(0)) fails tasks.StopReport { .. }
+}
 
-test "equal values are ==, however they were reached" (a: Int, b: Positive, c: Int, d: Positive) {
+type Nonzero = Int where it != 0
+
+test "each way to divide gives the quotient, whatever the signs" (n: Int, d: Nonzero) {
+  x = Fraction(n, d)
+  expect x.numerator.mul_int(d) == x.denominator.mul_int(n) and x.denominator.sign() == 1
+  expect Fraction(n).div_int(d) == x
+  expect Fraction.from_integers(Integer.from_int(n), Integer.from_int(d)) == x
+}
+
+test "fractions are == exactly when they're the same number" {
+  (low, high) = (Int.min_value(), Int.max_value())
+  numbers = [low, low / 2, -high, -6, -4, -3, -2, -1, 0, 1, 2, 3, 4, 6, high]
+  parts = numbers.flat_map(n => numbers.filter(d => d != 0).map(d => (n, d)))
+  for (a, b) in parts {
+    for (c, d) in parts {
+      expect (Fraction(a, b) == Fraction(c, d)) == (i128(a) * i128(d) == i128(c) * i128(b))
+    }
+  }
+}
+
+test "equal values are ==, however they were reached" (a: Int, b: Nonzero, c: Int, d: Nonzero) {
   x = Fraction(a, b)
   y = Fraction(c, d)
   expect x.add(y).sub(y) == x
