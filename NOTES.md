@@ -4,7 +4,6 @@
 - **Which logarithm is "compact"?** The spec names no basis. The package keeps the logarithm's coefficients at Lyndon words, which is the fewest numbers that lose nothing. Some libraries give coordinates in the basis of Lyndon brackets instead. The two always agree up to depth 2, and can differ beyond it.
 - **What does a lead mean for channels that move in opposite directions?** The spec ties a lead to the signed area, and so does the package. If one channel is a delayed and negated copy of the other, the area's sign flips, and the copy is named as the leader. The caller has to negate such a channel first.
 - **Should there be a limit on a signature's size?** The spec gives none, so sizes are refused only if no list could hold them. Two channels at depth 46 are accepted, and then stop the program for lack of memory. The alternative is a limit that the caller can raise.
-- **Should a fraction accept a negative denominator?** `Fraction(n, d)` and `div_int(d)` require a `d` above zero, and panic otherwise. For parts that come from outside, `Fraction.from_integers` returns none instead. The alternative is to read `Fraction(1, -2)` as -1/2, and refuse only zero.
 
 ## Rules that must always hold
 1. With exact scalars, the signature of two joined paths is the product of their signatures.
@@ -12,7 +11,7 @@
 3. With exact scalars, extra points along a straight segment change nothing.
 4. A lead is reported only when the signed area is nonzero. Rounding never invents a lead or swaps the leader.
 5. The compact logarithm loses nothing: with exact scalars, the signature can be rebuilt from it, at any depth.
-6. Exact scalars never round or overflow, and `==` on fractions compares their values.
+6. Exact scalars never round or overflow, and `==` on fractions compares their values, whatever signs they were made with.
 7. Bad input is refused with a reason, and no answer ever holds a NaN or an infinity.
 8. In floats, with two or more channels and a depth above 10, `exp()` never gives a signature. That limit refuses no other call.
 

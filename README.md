@@ -51,7 +51,7 @@ A lead assumes that the two channels rise and fall together. If one mirrors the 
 
 ## Floats or fractions
 
-`T` is `F64` or `Fraction`. Fractions, such as `Fraction(3, 4)` or `Fraction.from_float(x)`, never round or overflow, so the laws below hold with `==`.
+`T` is `F64` or `Fraction`. Fractions, such as `Fraction(3, 4)` or `Fraction.from_float(x)`, never round or overflow, so the laws below hold with `==`. A denominator, or the divisor of `div_int`, can be any whole number but zero, so `Fraction(1, -2)` is -1/2. Zero makes `Fraction(n, d)` and `div_int(d)` panic, and `Fraction.from_integers` give none.
 
 Floats are over a hundred times as fast, but they round. An error is in proportion to the largest terms that went into a result, so `without_beginning` loses digits if the beginning is much larger than the rest. Areas and leads are the exception: they're worked out exactly from the points, and rounded at the end.
 
@@ -100,7 +100,8 @@ Each proof is about calls that return or fail. That a call doesn't panic, or run
 **Proved of the limit on `log.exp()`** (proved.stet): with floats, it fails with `too_deep_for_floats` exactly when there are two or more channels and the depth is above 10. With fractions, it never fails that way.
 
 **Proved of fractions and input** (the claims in src/ and signatures.stet):
-- Adding, subtracting, multiplying and ordering fractions, and dividing one by a whole number above zero, gives the exact answer. A fraction is always in lowest terms, and two are `==` exactly when they're the same number.
+- Making a fraction from two whole numbers, adding, subtracting, multiplying and ordering fractions, and dividing one by a whole number, gives the exact answer. That holds for a denominator or a divisor of either sign, and `from_integers` gives none only for zero.
+- A fraction is always in lowest terms with its denominator above zero, and two are `==` exactly when they're the same number.
 - `Polyline.new` and `from_samples` accept exactly the inputs that are one or more whole points of finite numbers, and keep them unchanged.
 - `term_count` gives channels + … + channels^depth. It fails only if a size is below 1, or the count reaches the limit on a list's size.
 - `LogSignature.new` accepts exactly the finite terms that are as many as it expects, for sizes that `term_count` allows, and keeps them unchanged. That it expects one for each Lyndon word is only tested.

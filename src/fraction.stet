@@ -30,9 +30,10 @@ pub spec fn Fraction.is_ratio(self, top: Int, bottom: Int) -> Bool {
   @top() * bottom == top * @bottom()
 }
 
-// Makes a fraction, as in `Fraction(3, 4)`, or a whole number, as in `Fraction(3)`.
+// Makes a fraction, as in `Fraction(3, 4)`, or a whole number, as in `Fraction(3)`. The
+// denominator can be anything but zero, so `Fraction(1, -2)` is -1/2.
 pub fn Fraction.new(numerator: Int, denominator: Int = 1) -> Fraction {
-  require denominator > 0
+  require denominator != 0
 
   claim result.is_ratio(numerator, denominator)
   claim result.value() == Rational(numerator, denominator)
@@ -40,12 +41,12 @@ pub fn Fraction.new(numerator: Int, denominator: Int = 1) -> Fraction {
   reduced(Integer.from_int(numerator), Integer.from_int(denominator))
 }
 
-// Makes a fraction from parts of any size, or returns none unless the denominator is above zero.
+// Makes a fraction from parts of any size, or returns none if the denominator is zero.
 pub fn Fraction.from_integers(numerator: Integer, denominator: Integer) -> Fraction? {
   claim (result is not none) == (denominator.value() != 0)
   claim if result is some(made) { made.is_ratio(numerator.value(), denominator.value()) }
 
-  if denominator.compare(Integer.from_int(0)) <= 0 { return none }
+  if denominator.is_zero() { return none }
   reduced(numerator, denominator)
 }
 
@@ -99,7 +100,7 @@ pub fn Fraction.mul(self, other: Fraction) -> Fraction {
 }
 
 pub fn Fraction.div_int(self, divisor: Int) -> Fraction {
-  require divisor > 0
+  require divisor != 0
 
   claim result.is_ratio(@top(), @bottom() * divisor)
   claim result.value() == @value().over(divisor)
@@ -147,18 +148,22 @@ pub Fraction is Shown {
 }
 
 fn reduced(numerator: Integer, denominator: Integer) -> Fraction {
-  proved require denominator.value() > 0
+  proved require denominator.value() != 0
 
   claim result.is_ratio(numerator.value(), denominator.value())
   claim result.value() == Rational(numerator.value(), denominator.value()) by {
     rational.is_made_from(result.value(), numerator.value(), denominator.value())
   }
 
-  common = greatest_common(numerator.magnitude, denominator.magnitude).to_integer()
+  // The common factor has the denominator's sign, so dividing by it leaves that above zero.
+  greatest = greatest_common(numerator.magnitude, denominator.magnitude)
+  common = Integer.from_sign_and_magnitude(denominator.negative, greatest)
   proof divisor.signs_are_ignored(numerator.value(), denominator.value())
   if common.to_int() == 1 { return Fraction { numerator, denominator } }
   (top, bottom) = (quotient(numerator, common), quotient(denominator, common))
-  proof divisor.factor_comes_out(top.value(), bottom.value(), common.value())
+  spec size = common.value().abs()
+  proof divisor.factor_comes_out(top.value(), bottom.value(), size)
+  proof divisor.signs_are_ignored(top.value() * size, bottom.value() * size)
   Fraction { numerator: top, denominator: bottom }
 }
 

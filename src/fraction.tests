@@ -20,7 +20,8 @@ test "a large fraction can be restored from its parts" {
   large = Fraction(Int.max_value(), 3).mul(Fraction(-5, Int.max_value() - 1)).div_int(1 << 62)
   expect Fraction.from_integers(large.numerator.mul_int(6), large.denominator.mul_int(6)) == large
   expect Fraction.from_integers(large.numerator.neg(), large.denominator.neg()) == large
-  expect Fraction.from_integers(large.numerator, Integer.from_int(-1)) == large.neg()
+  expect Fraction.from_integers(large.numerator, Integer.from_int(-1))?.numerator
+    == large.numerator.neg()
   expect Fraction.from_integers(large.numerator, Integer.from_int(0)) is none
 }
 

@@ -12,13 +12,15 @@ pub spec type Rational { pub readonly top: Int, pub readonly bottom: Int }
 pub spec fn Rational.new(top: Int, bottom: Int) -> Rational {
   opaque
 
-  require bottom > 0
+  require bottom != 0
 
   claim result.is_ratio(top, bottom)
 
   (p, q) = cofactors(top, bottom)
   proof divisor.factor_comes_out(p, q, gcd(top, bottom))
-  Rational { top: p, bottom: q }
+  proof divisor.signs_are_ignored(p, q)
+  proof divisor.signs_are_ignored(-p, -q)
+  if bottom > 0 { Rational { top: p, bottom: q } } else { Rational { top: -p, bottom: -q } }
 }
 
 pub spec fn Rational.is_ratio(self, top: Int, bottom: Int) -> Bool {
@@ -54,7 +56,7 @@ pub spec fn Rational.minus(self, other: Rational) -> Rational { @plus(other.nega
 pub spec fn Rational.over(self, n: Int) -> Rational {
   opaque
 
-  require n > 0
+  require n != 0
 
   Rational(@top, @bottom * n)
 }

@@ -12,7 +12,7 @@ pub proof fn lowest_terms_are_unique(a: Int, b: Int, c: Int, d: Int) {
 
 // Any number with the value top/bottom is the one that `Rational(top, bottom)` makes.
 pub proof fn is_made_from(x: Rational, top: Int, bottom: Int) {
-  require bottom > 0, x.is_ratio(top, bottom)
+  require bottom != 0, x.is_ratio(top, bottom)
 
   claim x == Rational(top, bottom)
 
