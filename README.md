@@ -97,7 +97,7 @@ Each proof is about calls that return or fail. That a call doesn't panic, or run
 - With fractions, the signed area is exactly what the shoelace formula gives. A lead is reported exactly when the size of that area is above `noise`, so never when it's zero, and the area's sign picks the leader.
 - With floats, a lead follows what `signed_area` returns in the same way, and fails only if that does or `noise` is negative or not finite. That `signed_area` gives the float nearest to the true area is only tested.
 
-**Proved of the limit on `log.exp()`** (proved.stet): with floats, it fails with `too_deep_for_floats` exactly when there are two or more channels and the depth is above 10. With fractions, it never fails that way.
+**Proved of the limit on `log.exp()`** (src/log_signature.stet and proved.stet): with floats, it fails with `too_deep_for_floats` exactly when there are two or more channels and the depth is above 10. With fractions, it never fails that way.
 
 **Proved of fractions and input** (the claims in src/ and signatures.stet):
 - Making a fraction from two whole numbers, adding, subtracting, multiplying and ordering fractions, and dividing one by a whole number, gives the exact answer. That holds for a denominator or a divisor of either sign, and `from_integers` gives none only for zero.

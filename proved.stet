@@ -1,10 +1,9 @@
-// What's proved about leads and `exp`, for each of the two scalars. The package's users can't
-// import this. The laws of signatures are in src/laws.stet.
+// What's proved about leads, for each of the two scalars. The package's users can't import this.
+// The laws of signatures are in src/laws.stet.
 
 import ./src/fraction { Fraction, Ratio, dot_ratio, product, ratio_of }
 import ./src/polyline { Lead, Polyline, lead_for, shoelace_factors }
 import ./src/scalar { Scalar }
-import ./src/signature { LogSignature, Signature }
 
 // With fractions, the signed area is exactly the shoelace sum.
 pub fn exact_area(path: Polyline<Fraction>, x: Int, y: Int) -> Fraction {
@@ -66,22 +65,12 @@ pub fn float_lead(path: Polyline<F64>, a: Int, b: Int, noise: F64) -> Lead<F64>?
   lead
 }
 
-// With floats, the depth is refused exactly where it's above 10 and there are several channels.
-pub fn float_exp(log: LogSignature<F64>) -> Signature<F64> {
-  claim (fails :too_deep_for_floats) == (log.channels >= 2 and log.depth > 10)
-
-  log.exp()
-}
-
-// With fractions, no depth is refused as too deep.
-pub fn exact_exp(log: LogSignature<Fraction>) -> Signature<Fraction> {
-  claim never fails :too_deep_for_floats
-
-  log.exp()
-}
-
 // The claims about input say `is_real`, as the code does. For a float, that's just being finite.
 pub proof fn real_means_finite(x: F64) { claim x.is_real() == x.is_finite() }
+
+// The claim of `LogSignature.exp` says `is_float`, as the code does. That picks out the right
+// scalar.
+pub proof fn only_floats_are_limited() { claim F64.is_float and not Fraction.is_float }
 
 // Whether the answer is the right one for this area. A lead needs an area that's above the noise.
 spec fn follows_area(answer: Lead<F64>?, area: F64, a: Int, b: Int, noise: F64) -> Bool {
