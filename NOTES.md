@@ -1,9 +1,7 @@
 # Notes
 
 ## Open questions
-- **Which logarithm is "compact"?** The spec names no basis. The package keeps the logarithm's coefficients at Lyndon words, which is the fewest numbers that lose nothing. Some libraries give coordinates in the basis of Lyndon brackets instead. The two always agree up to depth 2, and can differ beyond it.
-- **What does a lead mean for channels that move in opposite directions?** The spec ties a lead to the signed area, and so does the package. If one channel is a delayed and negated copy of the other, the area's sign flips, and the copy is named as the leader. The caller has to negate such a channel first.
-- **Should there be a limit on a signature's size?** The spec gives none, so sizes are refused only if no list could hold them. Two channels at depth 46 are accepted, and then stop the program for lack of memory. The alternative is a limit that the caller can raise.
+None.
 
 ## Rules that must always hold
 1. With exact scalars, the signature of two joined paths is the product of their signatures.
@@ -23,3 +21,5 @@
 - A float is taken as the exact number that it holds. So decimal points that look collinear, such as (0.1, 0.3), (0.2, 0.6) and (0.3, 0.9), may have a tiny area and a lead, unless `noise` is set.
 - A channel never leads itself.
 - A float signature, logarithm or distance fails with `overflow` if a number on the way to it is too large, even where the answer would fit.
+- The compact logarithm is the logarithm's coefficients at the Lyndon words, and not its coordinates in the basis of Lyndon brackets, which some libraries give. The two agree up to depth 2, and can differ beyond it.
+- A logarithm is the only way to restore a stored signature. So one in floats, with two or more channels and a depth above 10, can't be restored.
