@@ -81,8 +81,6 @@ proof fn pair_peels(a: Step, b: Step, c: Step, word: [Int], n: Int) {
   rest = word[1..]
   (a0, b0, c0) = (along(a, word[0]), along(b, word[0]), along(c, word[0]))
   (weight, inner) = (whole(word.size + n - 1), bracket([a, b], rest, n + 1))
-  prove [a, b][1..] == [b]
-  opens([a, b], word, n)
   opens([a, b], rest, n)
 
   // What the first letter's share multiplies is known for the shorter word.
@@ -96,7 +94,6 @@ proof fn pair_peels(a: Step, b: Step, c: Step, word: [Int], n: Int) {
       pair_peels(a, b, c, rest, n + 1)
     } else {
       opens([a, b], rest, n + 1)
-      opens([b], rest, 1)
       zero_and_one(c1)
       zero_and_one(a1.over(n))
       zero_and_one(whole(n))
