@@ -1,7 +1,7 @@
 # Notes
 
 ## Open questions
-None.
+- Should a window's float signature overflow exactly when that of its own points as a path does? Today either one overflows if a number on its way is too large, and they take different ways. So they can disagree where numbers near the largest float cancel, as for 0, 1.5e154, 0 at depth 2. Making them agree means working such a window out from its points, in time that grows with the width.
 
 ## Rules that must always hold
 1. With exact scalars, the signature of two joined paths is the product of their signatures.
@@ -12,6 +12,10 @@ None.
 6. Exact scalars never round or overflow, and `==` on fractions compares their values, whatever signs they were made with.
 7. Bad input is refused with a reason, and no answer ever holds a NaN or an infinity.
 8. In floats, with two or more channels and a depth above 10, `exp()` never gives a signature. That limit refuses no other call.
+9. A window's answer is that of its own points taken as a path. That's exact for fractions, and for every lead and its area with any scalar. A float signature may differ by rounding alone.
+10. Changing points outside a window never changes its answer, even in a float's last bit.
+11. However a recording is cut into pieces, the answers are those for the whole recording at once, to the last bit. A piece that's refused changes nothing.
+12. In floats, the time for windows goes with the number of points and windows, and not with the width. The memory kept between feeds doesn't grow with the recording, and a width costs nothing until its points arrive.
 
 ## Other rules
 - A path of one point is allowed, and has the identity as its signature. A path of no points is refused, since it has no number of channels.
@@ -23,3 +27,7 @@ None.
 - A float signature, logarithm or distance fails with `overflow` if a number on the way to it is too large, even where the answer would fit.
 - The compact logarithm is the logarithm's coefficients at the Lyndon words, and not its coordinates in the basis of Lyndon brackets, which some libraries give. The two agree up to depth 2, and can differ beyond it.
 - A logarithm is the only way to restore a stored signature. So one in floats, with two or more channels and a depth above 10, can't be restored.
+- The last bits of a window's float signature can depend on the stride and the window's position, as well as on its points.
+- A bad width is reported before a bad stride, and both before any other bad setting.
+- A piece that has both an uneven point and an infinity or a NaN is refused for the uneven one, as a path is. Points in the gaps between windows are checked too.
+- A whole recording is a path, so it needs at least one point. A piece needs none.
