@@ -8,12 +8,16 @@ import ./src/problem
 import ./src/rational
 import ./src/scalar
 import ./src/signature
+import ./src/slide
+import ./src/sliding_signatures
 import ./src/tensor
 
 pub type Polyline<T: Scalar> = polyline.Polyline<T>
 pub type Signature<T: Scalar> = signature.Signature<T>
 pub type LogSignature<T: Scalar> = signature.LogSignature<T>
 pub type Lead<T: Scalar> = polyline.Lead<T>
+pub type Window<A: Owned> = slide.Window<A>
+pub type Answer<A: Owned> = slide.Answer<A>
 pub type Fraction = fraction.Fraction
 pub type Problem = problem.Problem
 pub trait Scalar = scalar.Scalar
@@ -28,4 +32,15 @@ pub fn term_count(channels: Int, depth: Int) -> Size fails Problem {
   claim if succeeds { result == tensor.word_count(channels, depth) }
 
   tensor.term_count(channels, depth)
+}
+
+// Returns the signature of each whole window of a path, in order. Windows start at point 0 and at
+// each multiple of `stride`, and run to the point that's `width` steps later.
+pub fn window_signatures<T: Scalar>(
+  path: Polyline<T>,
+  width: Int,
+  stride: Int,
+  depth: Int,
+) -> List<Window<Signature<T>>> fails Problem {
+  sliding_signatures.window_signatures(path, width, stride, depth)
 }

@@ -3,8 +3,10 @@
 
 import ./fraction { Fraction }
 import ./polyline { Polyline }
+import ./problem { Problem }
 import ./scalar { Scalar }
 import ./signature { Signature }
+import ./slide { Window }
 
 pub type Channels = Int where 1 <= it <= 3
 pub type Depth = Int where 1 <= it <= 4
@@ -139,3 +141,39 @@ pub OwnScalar is Scalar {
 }
 
 pub fn own(value: F64) -> OwnScalar { OwnScalar { value } }
+
+// Recordings that are long enough for several windows, and for a slide to drop its oldest points.
+pub type Recording = List<[Numerator; 3]> where it.size <= 40
+pub type Width = Int where 1 <= it <= 9
+pub type Stride = Int where 1 <= it <= 5
+
+// Returns a point at the origin and then the recording's, in sevenths, which floats have to round.
+pub fn sevenths<T: Scalar>(recording: [[Numerator; 3]], channels: Int) -> List<List<T>> {
+  [List.filled(channels, T.whole(0))].list()
+    + recording.map(point => point[..channels].map(n => T.whole(n).over(7)))
+}
+
+// The ticket's recording R.
+pub fn short_recording<T: Scalar>() -> List<List<T>> {
+  [[0, 0], [2, 0], [2, 3], [2, 5], [4, 5], [6, 5]].map(point => point.map(n => T.whole(n)))
+}
+
+// A slow model of windows, which cuts each one out and asks about it as a path.
+pub fn cut_out<T: Scalar, A: Owned>(
+  points: [List<T>],
+  width: Int,
+  stride: Int,
+  ask: fn(Polyline<T>) -> A fails Problem,
+) -> List<Window<A>> {
+  var windows = List<Window<A>>()
+  for start in 0..points.size - width by stride {
+    answer = ask(Polyline<T>.new(points[start..=start + width])) catch problem {
+      windows.push(Window { start, answer: :failed(problem) })
+      continue
+    }
+
+    windows.push(Window { start, answer: :ok(answer) })
+  }
+
+  windows
+}

@@ -23,6 +23,10 @@ pub type Problem =
   | overflow
   // A float logarithm of two or more channels is too deep for `exp` to rebuild its signature.
   | too_deep_for_floats
+  // A window's width is below 1.
+  | no_width
+  // The stride from one window to the next is below 1.
+  | no_stride
 
 pub Problem is Shown {
   fn text(self) -> Text {
@@ -40,6 +44,8 @@ pub Problem is Shown {
       :overflow => "the answer is too large for a float: scale the path down, or use fractions"
       :too_deep_for_floats => "floats can't rebuild a signature from its logarithm beyond depth "
         + "{max_float_exp_depth}: use fractions, from the points onward"
+      :no_width => "the width of a window has to be at least 1"
+      :no_stride => "the stride between windows has to be at least 1"
     }
   }
 }

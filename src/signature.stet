@@ -135,7 +135,7 @@ internal spec fn squared_gaps<T: Scalar>(
 }
 
 // An infinity or a NaN spoils every sum and product that it enters, so one test at the end will do.
-fn checked<T: Scalar>(take tensor: Tensor<T>) -> Signature<T> fails Problem {
+internal fn checked<T: Scalar>(take tensor: Tensor<T>) -> Signature<T> fails Problem {
   if not tensor.is_finite() { fail :overflow }
   Signature { tensor }
 }
