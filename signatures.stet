@@ -9,6 +9,7 @@ import ./src/rational
 import ./src/scalar
 import ./src/signature
 import ./src/slide
+import ./src/sliding_leads
 import ./src/sliding_signatures
 import ./src/tensor
 
@@ -43,4 +44,16 @@ pub fn window_signatures<T: Scalar>(
   depth: Int,
 ) -> List<Window<Signature<T>>> fails Problem {
   sliding_signatures.window_signatures(path, width, stride, depth)
+}
+
+// Returns what `lead(a, b, noise)` gives for each of the same windows, in order.
+pub fn window_leads<T: Scalar>(
+  path: Polyline<T>,
+  width: Int,
+  stride: Int,
+  a: Int,
+  b: Int,
+  noise: T = T.whole(0),
+) -> List<Window<Lead<T>?>> fails Problem {
+  sliding_leads.window_leads(path, width, stride, a, b, noise)
 }

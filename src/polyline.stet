@@ -72,13 +72,16 @@ pub fn Polyline.point_count(self) -> Int { @samples.size / @channels }
 pub fn Polyline.signed_area(self, x: Int, y: Int) -> T fails Problem {
   claim if succeeds { result.is_real() }
 
-  if not (0 <= x < @channels) { fail :no_such_channel(x) }
-  if not (0 <= y < @channels) { fail :no_such_channel(y) }
-
+  check_channels(x, y, @channels)
   (across, up) = shoelace_factors(self, x, y)
   area = T.half_dot(across, up)
   if not area.is_real() { fail :overflow }
   area
+}
+
+pub fn check_channels(x: Int, y: Int, channels: Int) fails Problem {
+  if not (0 <= x < channels) { fail :no_such_channel(x) }
+  if not (0 <= y < channels) { fail :no_such_channel(y) }
 }
 
 // Twice the signed area is the sum of x[i] * y[i + 1] - x[i] * y[i - 1], with the points taken as a
@@ -118,8 +121,12 @@ pub fn Polyline.lead(self, a: Int, b: Int, noise: T = T.whole(0)) -> Lead<T>? fa
       and identical(result, lead_for(@signed_area(a, b), a, b, noise))
   }
 
-  if not noise.is_real() or T.whole(0).exceeds(noise) { fail :bad_noise }
+  check_noise(noise)
   lead_for(@signed_area(a, b), a, b, noise)
+}
+
+pub fn check_noise<T: Scalar>(noise: T) fails Problem {
+  if not noise.is_real() or T.whole(0).exceeds(noise) { fail :bad_noise }
 }
 
 // Decides the lead, given the signed area of channel a against channel b.
