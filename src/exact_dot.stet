@@ -34,14 +34,28 @@ pub fn exact_half_dot(a: [F64], b: [F64]) -> F64 {
 const unit_bits = 1126
 
 fn dot_by_integers(a: [F64], b: [F64], divisor: Int) -> F64 {
-  var total = Integer.from_int(0)
+  var sum = ProductSum.new()
+  sum.add_dot(a, b)
+  sum.over(divisor)
+}
+
+// A sum of products of finite floats, which never rounds or overflows.
+pub type ProductSum { square_units: Integer }
+
+pub fn ProductSum.new() -> ProductSum { ProductSum { square_units: Integer.from_int(0) } }
+
+pub fn ProductSum.add_dot(edit self, a: [F64], b: [F64]) {
   for i, x in a {
     (x_digits, x_shift) = in_units(x)
     (y_digits, y_shift) = in_units(b[i])
-    total = total.add(Integer.from_i128(i128(x_digits) * y_digits).shl(x_shift + y_shift))
+    product = Integer.from_i128(i128(x_digits) * y_digits).shl(x_shift + y_shift)
+    @square_units = @square_units.add(product)
   }
+}
 
-  total.divide_to_float(Integer.from_int(divisor).shl(2 * unit_bits)) else F64.nan()
+// Returns the float that's nearest to the quotient, or a NaN if that's too large.
+pub fn ProductSum.over(self, divisor: Int) -> F64 {
+  @square_units.divide_to_float(Integer.from_int(divisor).shl(2 * unit_bits)) else F64.nan()
 }
 
 // Returns (digits, shift), where x is digits * 2^shift units.

@@ -1,6 +1,6 @@
 // The numbers that a path's coordinates can be: F64 for speed, or Fraction for exact answers.
 
-import ./exact_dot { exact_dot, exact_half_dot }
+import ./exact_dot { ProductSum, exact_dot, exact_half_dot }
 import ./fraction { Fraction }
 import ./rational { Rational }
 
@@ -47,12 +47,21 @@ pub trait Scalar: Owned + Copy + Equal {
 
     Self.dot(a, b).over(2)
   }
+
+  // Adds more products to an exact sum, which starts as none, and returns what `half_dot` would for
+  // all of them so far. A scalar may leave these two out, and then each window's lead is worked out
+  // from all of its points.
+  type RunningSum: Owned + Copy = Self
+  running_half_dot(edit _sum: Self.RunningSum?, _a: [Self], _b: [Self]) -> Self? uses nothing {
+    none
+  }
 }
 
 pub fn Scalar.minus(self, other: Self) -> Self { @plus(other.negated()) }
 
 pub F64 is Scalar {
   is_float = true
+  RunningSum = ProductSum
 
   fn whole(n: Int) -> F64 { F64(n) }
   fn plus(self, other: F64) -> F64 { self + other }
@@ -63,6 +72,14 @@ pub F64 is Scalar {
   fn is_real(self) -> Bool { @is_finite() }
   fn dot(a: [F64], b: [F64]) -> F64 { exact_dot(a, b) }
   fn half_dot(a: [F64], b: [F64]) -> F64 { exact_half_dot(a, b) }
+
+  fn running_half_dot(edit sum: ProductSum?, a: [F64], b: [F64]) -> F64? {
+    var total = sum.take() else ProductSum.new()
+    total.add_dot(a, b)
+    half = total.over(2)
+    sum = total
+    half
+  }
 }
 
 pub Fraction is Scalar {
@@ -76,4 +93,10 @@ pub Fraction is Scalar {
   fn exceeds(self, other: Fraction) -> Bool { other.is_less(self) }
   fn is_real(self) -> Bool { true }
   fn dot(a: [Fraction], b: [Fraction]) -> Fraction { fraction.dot(a, b) }
+
+  fn running_half_dot(edit sum: Fraction?, a: [Fraction], b: [Fraction]) -> Fraction? {
+    total = (sum else Fraction(0)).add(fraction.dot(a, b))
+    sum = total
+    total.div_int(2)
+  }
 }

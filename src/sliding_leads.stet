@@ -1,6 +1,9 @@
 // The leads of a window that slides along a recording.
+//
+// Where windows overlap, each one's area is the last one's plus that of a small polygon. The sum is
+// kept exactly, so a point leaves no trace once it's out of the window.
 
-import ./polyline { Lead, Polyline, check_channels, check_noise, lead_for }
+import ./polyline { Lead, Polyline, check_channels, check_noise, lead_for, shoelace_factors }
 import ./problem { Problem }
 import ./scalar { Scalar }
 import ./slide { Answer, Slide, Window }
@@ -18,7 +21,14 @@ pub fn window_leads<T: Scalar>(
   sliding.advance(path.samples)
 }
 
-type SlidingLeads<T: Scalar> { slide: Slide<T>, a: Int, b: Int, noise: T }
+type SlidingLeads<T: Scalar> {
+  slide: Slide<T>,
+  a: Int,
+  b: Int,
+  noise: T,
+  // Twice the latest window's area, if windows overlap and the scalar can keep it.
+  twice_area: T.RunningSum?,
+}
 
 fn SlidingLeads.new(
   channels: Int,
@@ -31,7 +41,7 @@ fn SlidingLeads.new(
   slide = Slide<T>.new(channels, width, stride)
   check_noise(noise)
   check_channels(a, b, channels)
-  SlidingLeads { slide, a, b, noise }
+  SlidingLeads { slide, a, b, noise, twice_area: none }
 }
 
 fn SlidingLeads.advance(edit self, samples: [T]) -> List<Window<Lead<T>?>> {
@@ -44,11 +54,33 @@ fn SlidingLeads.advance(edit self, samples: [T]) -> List<Window<Lead<T>?>> {
   windows
 }
 
-fn SlidingLeads.answer_at(self, start: Int) -> Answer<Lead<T>?> {
-  window = @slide.samples(start, start + @slide.width)
-  area = Polyline<T>.from_samples(window, @slide.channels).signed_area(@a, @b) catch problem {
-    return :failed(problem)
+fn SlidingLeads.answer_at(edit self, start: Int) -> Answer<Lead<T>?> {
+  area = @area_at(start) catch problem { return :failed(problem) }
+  :ok(lead_for(area, @a, @b, @noise))
+}
+
+fn SlidingLeads.area_at(edit self, start: Int) -> T fails Problem {
+  if @slide.stride < @slide.width {
+    (across, up) = shoelace_factors(if start == 0 { @window(0) } else { @change(start) }, @a, @b)
+    if T.running_half_dot(edit @twice_area, across, up) is some(area) {
+      if not area.is_real() { fail :overflow }
+      return area
+    }
   }
 
-  :ok(lead_for(area, @a, @b, @noise))
+  @window(start).signed_area(@a, @b)
+}
+
+fn SlidingLeads.window(self, start: Int) -> Polyline<T> fails Problem {
+  Polyline<T>.from_samples(@slide.samples(start, start + @slide.width), @slide.channels)
+}
+
+// Returns a polygon whose area is this window's minus the last one's. It runs backward over the
+// steps that were lost and along the old chord, and then forward over the new steps and chord.
+fn SlidingLeads.change(self, start: Int) -> Polyline<T> fails Problem {
+  (stride, end) = (@slide.stride, start + @slide.width)
+  var samples = List<T>()
+  for point in reverse start - stride..start + 1 { samples.extend(@slide.samples(point, point)) }
+  samples.extend(@slide.samples(end - stride, end))
+  Polyline<T>.from_samples(samples, @slide.channels)
 }

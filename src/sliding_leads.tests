@@ -1,3 +1,4 @@
+import tasks
 import ./fraction { Fraction }
 import ./model { OwnScalar, Recording, Stride, Width, sevenths, short_recording }
 
@@ -126,4 +127,12 @@ test "a glitch leaves no lead behind on a straight line" {
   for window in leads_of(points, 5, each(1, 2)) {
     expect (window.answer == :ok(none)) == not (window.start <= 7 <= window.start + 5)
   }
+}
+
+// A test counts steps for CPU time, so this limit is the same on any machine.
+test "the time for leads doesn't grow with the width" {
+  points = List.filled_by(2_000, i => [F64(i).sin(), F64(i * i).cos()].list())
+  width = each(2, 1_000)
+  limits = tasks.Limits { cpu: :total(50ms) }
+  expect tasks.isolated(limits: limits, () => leads_of(points, width, 1).size) == 2_000 - width
 }
