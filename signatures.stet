@@ -19,6 +19,8 @@ pub type LogSignature<T: Scalar> = signature.LogSignature<T>
 pub type Lead<T: Scalar> = polyline.Lead<T>
 pub type Window<A: Owned> = slide.Window<A>
 pub type Answer<A: Owned> = slide.Answer<A>
+pub type SlidingSignatures<T: Scalar> = sliding_signatures.SlidingSignatures<T>
+pub type SlidingLeads<T: Scalar> = sliding_leads.SlidingLeads<T>
 pub type Fraction = fraction.Fraction
 pub type Problem = problem.Problem
 pub trait Scalar = scalar.Scalar

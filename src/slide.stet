@@ -37,6 +37,23 @@ pub fn Slide.new(channels: Int, width: Int, stride: Int) -> Slide<T> fails Probl
   Slide { channels, width, stride, point_count: 0, recent: [] }
 }
 
+// Returns the samples of the next piece of the recording, unless one of its points is uneven.
+pub fn Slide.interleave(self, points: [List<T>]) -> List<T> fails Problem {
+  if points.find_where(point => point.size != @channels) is some(at) {
+    fail :uneven_point(@point_count + at)
+  }
+
+  points.flat_map(point => point)
+}
+
+// Refuses the next piece of the recording, unless it's whole points of finite numbers.
+pub fn Slide.check(self, samples: [T]) fails Problem {
+  if samples.size % @channels != 0 { fail :uneven_point(@point_count + samples.size / @channels) }
+  if samples.find_where(x => not x.is_real()) is some(at) {
+    fail :not_finite(@point_count + at / @channels)
+  }
+}
+
 // Adds a point. If that completes a window, this returns the position of the window's first point.
 pub fn Slide.push(edit self, point: [T]) -> Int? {
   // Dropping half of the points at once means that each is moved only about once.

@@ -18,10 +18,11 @@ pub fn window_leads<T: Scalar>(
   noise: T,
 ) -> List<Window<Lead<T>?>> fails Problem {
   var sliding = SlidingLeads<T>.new(path.channels, width, stride, a, b, noise)
-  sliding.advance(path.samples)
+  sliding.feed_samples(path.samples)
 }
 
-type SlidingLeads<T: Scalar> {
+// Gives the leads of a recording that's still arriving.
+pub type SlidingLeads<T: Scalar> {
   slide: Slide<T>,
   a: Int,
   b: Int,
@@ -30,7 +31,8 @@ type SlidingLeads<T: Scalar> {
   twice_area: T.RunningSum?,
 }
 
-fn SlidingLeads.new(
+// Sets up the same job as `window_leads`, for a recording that has no points yet.
+pub fn SlidingLeads.new(
   channels: Int,
   width: Int,
   stride: Int,
@@ -44,7 +46,15 @@ fn SlidingLeads.new(
   SlidingLeads { slide, a, b, noise, twice_area: none }
 }
 
-fn SlidingLeads.advance(edit self, samples: [T]) -> List<Window<Lead<T>?>> {
+// Adds the next points, and returns the windows that they complete. A piece that has a bad point is
+// refused whole and changes nothing, and that point is counted from the recording's start.
+pub fn SlidingLeads.feed(edit self, points: [List<T>]) -> List<Window<Lead<T>?>> fails Problem {
+  @feed_samples(@slide.interleave(points))
+}
+
+// The same, for a piece that's interleaved, such as x, y, x, y for two channels.
+pub fn SlidingLeads.feed_samples(edit self, samples: [T]) -> List<Window<Lead<T>?>> fails Problem {
+  @slide.check(samples)
   var windows = List<Window<Lead<T>?>>()
   for point in samples.chunks(@slide.channels) {
     start = @slide.push(point) else continue

@@ -24,11 +24,13 @@ pub fn window_signatures<T: Scalar>(
   depth: Int,
 ) -> List<Window<Signature<T>>> fails Problem {
   var sliding = SlidingSignatures<T>.new(path.channels, width, stride, depth)
-  sliding.advance(path.samples)
+  sliding.feed_samples(path.samples)
 }
 
+// Gives the signatures of a recording that's still arriving.
+//
 // The tensors may have overflowed, which only spoils the windows that they're part of.
-type SlidingSignatures<T: Scalar> {
+pub type SlidingSignatures<T: Scalar> {
   slide: Slide<T>,
   depth: Int,
   // The beginning of each window that's still to come and starts before the cut. The next is last.
@@ -37,14 +39,29 @@ type SlidingSignatures<T: Scalar> {
   ending: Tensor<T>?,
 }
 
-fn SlidingSignatures.new(channels: Int, width: Int, stride: Int, depth: Int) -> SlidingSignatures<T>
-    fails Problem {
+// Sets up the same job as `window_signatures`, for a recording that has no points yet.
+pub fn SlidingSignatures.new(
+  channels: Int,
+  width: Int,
+  stride: Int,
+  depth: Int,
+) -> SlidingSignatures<T> fails Problem {
   slide = Slide<T>.new(channels, width, stride)
   _ = tensor.term_count(channels, depth)
   SlidingSignatures { slide, depth, beginnings: [], ending: none }
 }
 
-fn SlidingSignatures.advance(edit self, samples: [T]) -> List<Window<Signature<T>>> fails Problem {
+// Adds the next points, and returns the windows that they complete. A piece that has a bad point is
+// refused whole and changes nothing, and that point is counted from the recording's start.
+pub fn SlidingSignatures.feed(edit self, points: [List<T>]) -> List<Window<Signature<T>>>
+    fails Problem {
+  @feed_samples(@slide.interleave(points))
+}
+
+// The same, for a piece that's interleaved, such as x, y, x, y for two channels.
+pub fn SlidingSignatures.feed_samples(edit self, samples: [T]) -> List<Window<Signature<T>>>
+    fails Problem {
+  @slide.check(samples)
   var windows = List<Window<Signature<T>>>()
   for point in samples.chunks(@slide.channels) {
     start = @slide.push(point) else continue

@@ -1,0 +1,148 @@
+// Tests of feeding, for signatures and leads side by side.
+
+import tasks
+import ./fraction { Fraction }
+import ./model { OwnScalar, Recording, Stride, Width, sevenths, short_recording }
+import ./polyline { Lead, Polyline }
+import ./signature { Signature }
+import ./sliding_leads { SlidingLeads, window_leads }
+import ./sliding_signatures { SlidingSignatures, window_signatures }
+
+fn expect_the_short_recording_in_pieces<T: Scalar, A: Owned + Copy + Equal>(
+  whole: [Window<A>],
+  feed: fn([List<T>]) -> List<Window<A>> fails Problem,
+) {
+  points = short_recording<T>()
+  expect feed(points[..2]).is_empty()
+  expect feed([]).is_empty()
+  expect feed(points[2..3]) == whole[..1]
+  expect feed([points[3], [T.whole(4)]]) fails :uneven_point(4)
+  expect feed(points[3..]) == whole[1..] and whole.size == 4
+}
+
+fn expect_both_jobs_in_pieces<T: Scalar>() {
+  path = Polyline<T>.new(short_recording<T>())
+  var signatures = SlidingSignatures<T>.new(2, 2, 1, 2), leads = SlidingLeads<T>.new(2, 2, 1, 0, 1)
+  expect_the_short_recording_in_pieces<T, Signature<T>>(
+    window_signatures(path, 2, 1, 2),
+    piece => signatures.feed(piece),
+  )
+
+  expect_the_short_recording_in_pieces<T, Lead<T>?>(
+    window_leads(path, 2, 1, 0, 1, T.whole(0)),
+    piece => leads.feed(piece),
+  )
+}
+
+test "each feed gives just the windows that it completes" {
+  expect_both_jobs_in_pieces<F64>()
+  expect_both_jobs_in_pieces<Fraction>()
+  expect_both_jobs_in_pieces<OwnScalar>()
+}
+
+test "bad settings are refused before any points arrive" {
+  bad = each(0, -1)
+  expect SlidingSignatures<F64>.new(bad, 2, 1, 2) fails :no_channels
+  expect SlidingSignatures<F64>.new(2, bad, 1, 2) fails :no_width
+  expect SlidingSignatures<F64>.new(2, 2, bad, 2) fails :no_stride
+  expect SlidingSignatures<F64>.new(2, 2, 1, bad) fails :no_depth
+  expect SlidingLeads<F64>.new(bad, 2, 1, 0, 1) fails :no_channels
+  expect SlidingLeads<F64>.new(2, bad, 1, 0, 1) fails :no_width
+  expect SlidingLeads<F64>.new(2, 2, bad, 0, 1) fails :no_stride
+  expect SlidingLeads<F64>.new(2, 2, 1, 0, 2) fails :no_such_channel(2)
+  expect SlidingLeads<F64>.new(2, 2, 1, 0, 1, -1.0) fails :bad_noise
+}
+
+test "a bad point is refused in a gap too, and an uneven one is reported first" {
+  var leads = SlidingLeads<F64>.new(2, 1, 100, 0, 1)
+  expect leads.feed(short_recording<F64>()).size == 1
+  expect leads.feed([[0.0, 0.0], [0.0, F64.nan()]]) fails :not_finite(7)
+  expect leads.feed([[0.0, F64.nan()], [1.0, 2.0, 3.0, 4.0]]) fails :uneven_point(7)
+  expect leads.feed([[]]) fails :uneven_point(6)
+  expect leads.feed_samples([0.0, 0.0, 1.0]) fails :uneven_point(7)
+}
+
+fn bits(windows: [Window<Signature<F64>>]) -> List<(Int, List<u64>)> {
+  windows.map(window => (window.start, window.value().terms().map(x => x.bits())))
+}
+
+type PieceSize = Int where 0 <= it <= 7
+type Offer = good | interleaved | uneven | infinite | not_a_number
+
+test "any pieces give the whole recording's answers, whatever is refused between them" (
+  recording: Recording,
+  width: Width,
+  stride: Stride,
+  offers: List<(Offer, PieceSize)>,
+) {
+  points = sevenths<F64>(recording, 3)
+  var signatures = SlidingSignatures<F64>.new(3, width, stride, 3)
+  var leads = SlidingLeads<F64>.new(3, width, stride, 2, 0, 0.1)
+  var fed = 0, found_signatures = List<Window<Signature<F64>>>()
+  var found_leads = List<Window<Lead<F64>?>>()
+  for (offer, size) in offers + [(Offer.good, 7); 6] {
+    piece = points[fed..].first_items(size)
+    end = fed + piece.size
+    match offer {
+      :good => {
+        found_signatures.append(signatures.feed(piece))
+        found_leads.append(leads.feed(piece))
+        fed = end
+      }
+      :interleaved => {
+        found_signatures.append(signatures.feed_samples(piece.flat_map(point => point)))
+        found_leads.append(leads.feed_samples(piece.flat_map(point => point)))
+        fed = end
+      }
+      :uneven => {
+        spoiled = piece + [List.filled(6, 1.0)] + piece
+        expect signatures.feed(spoiled) fails :uneven_point(end)
+        expect leads.feed(spoiled) fails :uneven_point(end)
+      }
+      :infinite | :not_a_number => {
+        bad = if offer is :infinite { -F64.infinity() } else { F64.nan() }
+        spoiled = piece + [[1.0, bad, 1.0].list()] + piece
+        expect signatures.feed(spoiled) fails :not_finite(end)
+        expect leads.feed(spoiled) fails :not_finite(end)
+      }
+    }
+
+    if fed == 0 { continue }
+    so_far = Polyline<F64>.new(points[..fed])
+    expect bits(found_signatures) == bits(window_signatures(so_far, width, stride, 3))
+    expect found_leads == window_leads(so_far, width, stride, 2, 0, 0.1)
+  }
+
+  expect fed == points.size
+}
+
+fn feed_waves(count: Int, width: Int, stride: Int) -> Int {
+  var signatures = SlidingSignatures<F64>.new(2, width, stride, 2)
+  var leads = SlidingLeads<F64>.new(2, width, stride, 0, 1), windows = 0
+  for i in 0..count {
+    point = [F64(i).sin(), F64(i * i).cos()].list()
+    windows += signatures.feed([point]).size + leads.feed([point]).size
+  }
+
+  windows
+}
+
+// One copy of these points would take 160 KB.
+test "the memory that's kept doesn't grow with the recording" {
+  (stride, windows) = each((1, 9_990), (25, 400), (Int.max_value(), 1))
+  limits = tasks.Limits { memory: 64 << 10 }
+  expect tasks.isolated(limits: limits, () => feed_waves(10_000, 10, stride)) == 2 * windows
+}
+
+test "a huge width costs nothing until its points arrive" {
+  (width, stride) = (each(1 << 40, Int.max_value()), each(1, Int.max_value()))
+  limits = tasks.Limits { memory: 64 << 10, cpu: :total(1ms) }
+  expect tasks.isolated(limits: limits, () => feed_waves(20, width, stride)) == 0
+}
+
+// A test counts steps for CPU time, so this limit is the same on any machine.
+test "feeding a point at a time is no slower with a wide window" {
+  width = each(2, 500, 2_000)
+  limits = tasks.Limits { cpu: :total(100ms) }
+  expect tasks.isolated(limits: limits, () => feed_waves(4_000, width, 1)) == 2 * (4_000 - width)
+}
