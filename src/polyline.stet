@@ -37,7 +37,7 @@ internal spec fn is_in_rows<T: Scalar>(samples: [T], points: [List<T>], channels
   }
 }
 
-proof fn flattens_in_rows<T: Scalar>(points: [List<T>], channels: Int) {
+internal proof fn flattens_in_rows<T: Scalar>(points: [List<T>], channels: Int) {
   require every point in points { point.size == channels }
 
   claim is_in_rows(points.flat_map(point => point), points, channels)

@@ -1,5 +1,6 @@
 // Follows a recording a point at a time, and says when a window is complete.
 
+import ./polyline
 import ./problem { Problem }
 import ./scalar { Scalar }
 
@@ -25,29 +26,109 @@ pub type Slide<T: Scalar> {
   pub readonly stride: Int,
   // How many points have arrived.
   pub readonly point_count: Int,
-  // The samples of the latest points, which reach back at least two widths or else to the start.
+  pub readonly recording: ProofOnly<List<T>>,
+  // The samples from point `oldest` onward. They reach back two widths, or else to the start.
   recent: List<T>,
+  oldest: Int,
 }
   claim @channels >= 1 and @width >= 1 and @stride >= 1
+  claim @point_count >= 0 and @recording.size == @point_count * @channels
+  claim @recording.all(x => x.is_real())
+  claim 0 <= @oldest <= max(@point_count - 1 - 2 * @width, 0)
+  claim identical(@recent, @recording[@oldest * @channels..])
+
+  // However long the recording is, no more than four widths of it are kept.
+  claim @point_count - @oldest <= 4 * @width
+
+// How many whole windows a recording has: the last of them fits, and the next one wouldn't.
+pub spec fn window_count(points: Int, width: Int, stride: Int) -> Int {
+  opaque
+
+  require stride >= 1
+
+  claim result == 0 or (result > 0 and (result - 1) * stride + width < points)
+  claim result * stride + width >= points
+
+  if points <= width { 0 } else { (points - 1 - width) / stride + 1 }
+}
+
+pub spec fn Slide.window_count(self) -> Int { window_count(@point_count, @width, @stride) }
+
+// Whether a window starts here, and ends at the latest point.
+pub spec fn Slide.has_just_ended(self, start: Int) -> Bool {
+  @window_count() >= 1
+    and start == (@window_count() - 1) * @stride
+    and start + @width + 1 == @point_count
+}
+
+pub spec fn Slide.has_sizes(self, channels: Int, width: Int, stride: Int) -> Bool {
+  @channels == channels and @width == width and @stride == stride
+}
+
+// Whether this is the earlier slide, with these samples added.
+pub spec fn Slide.follows(self, earlier: Slide<T>, samples: [T]) -> Bool {
+  @has_sizes(earlier.channels, earlier.width, earlier.stride)
+    and identical(@recording, earlier.recording + samples)
+}
+
+// Whether these are all of the windows so far, in order, apart from the first `skipped`.
+pub spec fn Slide.has_windows<T: Scalar, A: Owned>(
+  self,
+  windows: [Window<A>],
+  skipped: Int,
+) -> Bool {
+  skipped + windows.size == @window_count()
+    and every at, window in windows { window.start == (skipped + at) * @stride }
+}
 
 pub fn Slide.new(channels: Int, width: Int, stride: Int) -> Slide<T> fails Problem {
+  claim succeeds == (channels >= 1 and width >= 1 and stride >= 1)
+  claim if succeeds {
+    result.has_sizes(channels, width, stride)
+      and result.point_count == 0
+      and result.window_count() == 0
+  }
+
   if width < 1 { fail :no_width }
   if stride < 1 { fail :no_stride }
   if channels < 1 { fail :no_channels }
-  Slide { channels, width, stride, point_count: 0, recent: [] }
+  Slide {
+    channels,
+    width,
+    stride,
+    point_count: 0,
+    recording: proof_only([]),
+    recent: [],
+    oldest: 0,
+  }
+}
+
+// Whether each point has a finite number for each channel.
+pub spec fn Slide.accepts(self, points: [List<T>]) -> Bool {
+  every point in points { point.size == @channels and point.all(x => x.is_real()) }
+}
+
+pub spec fn Slide.accepts_samples(self, samples: [T]) -> Bool {
+  samples.size % @channels == 0 and samples.all(x => x.is_real())
 }
 
 // Returns the samples of the next piece of the recording, unless one of its points is uneven.
 pub fn Slide.interleave(self, points: [List<T>]) -> List<T> fails Problem {
+  claim (succeeds and @accepts_samples(result)) == @accepts(points)
+  claim if succeeds { identical(result, points.flat_map(point => point)) }
+
   if points.find_where(point => point.size != @channels) is some(at) {
     fail :uneven_point(@point_count + at)
   }
 
+  proof polyline.flattens_in_rows(points, @channels)
   points.flat_map(point => point)
 }
 
 // Refuses the next piece of the recording, unless it's whole points of finite numbers.
 pub fn Slide.check(self, samples: [T]) fails Problem {
+  claim succeeds == @accepts_samples(samples)
+
   if samples.size % @channels != 0 { fail :uneven_point(@point_count + samples.size / @channels) }
   if samples.find_where(x => not x.is_real()) is some(at) {
     fail :not_finite(@point_count + at / @channels)
@@ -56,11 +137,23 @@ pub fn Slide.check(self, samples: [T]) fails Problem {
 
 // Adds a point. If that completes a window, this returns the position of the window's first point.
 pub fn Slide.push(edit self, point: [T]) -> Int? {
+  spec before = (old self).window_count()
+
+  proved require point.size == @channels, point.all(x => x.is_real())
+
+  claim @follows(old self, point) and @point_count == old @point_count + 1
+  claim @window_count() == if result is none { before } else { before + 1 }
+  claim if result is some(start) { @has_just_ended(start) }
+
   // Dropping half of the points at once means that each is moved only about once.
-  kept = @recent.size / @channels
-  if kept / 4 >= @width { @recent.remove_range(0, kept / 2 * @channels) }
+  kept = @point_count - @oldest
+  if kept / 4 >= @width {
+    @recent.remove_range(0, kept / 2 * @channels)
+    @oldest += kept / 2
+  }
 
   @recent.extend(point)
+  @recording = proof_only(@recording + point)
   start = @point_count - @width
   @point_count += 1
   if start >= 0 and start % @stride == 0 { start } else { none }
@@ -68,6 +161,9 @@ pub fn Slide.push(edit self, point: [T]) -> Int? {
 
 // Returns the samples of the points from `first` to `last`, both included.
 pub fn Slide.samples(self, first: Int, last: Int) -> [T] {
-  oldest = @point_count - @recent.size / @channels
-  @recent[(first - oldest) * @channels..(last + 1 - oldest) * @channels]
+  proved require max(@point_count - 1 - 2 * @width, 0) <= first <= last < @point_count
+
+  claim identical(result, @recording[first * @channels..(last + 1) * @channels])
+
+  @recent[(first - @oldest) * @channels..(last + 1 - @oldest) * @channels]
 }
