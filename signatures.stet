@@ -45,6 +45,11 @@ pub fn window_signatures<T: Scalar>(
   stride: Int,
   depth: Int,
 ) -> List<Window<Signature<T>>> fails Problem {
+  claim succeeds == (width >= 1 and stride >= 1 and tensor.is_possible(path.channels, depth))
+  claim if succeeds {
+    identical(result, sliding_signatures.window_signatures(path, width, stride, depth))
+  }
+
   sliding_signatures.window_signatures(path, width, stride, depth)
 }
 
@@ -57,5 +62,11 @@ pub fn window_leads<T: Scalar>(
   b: Int,
   noise: T = T.whole(0),
 ) -> List<Window<Lead<T>?>> fails Problem {
+  claim succeeds
+    == (width >= 1 and stride >= 1 and sliding_leads.are_settings(path.channels, a, b, noise))
+  claim if succeeds {
+    identical(result, sliding_leads.window_leads(path, width, stride, a, b, noise))
+  }
+
   sliding_leads.window_leads(path, width, stride, a, b, noise)
 }

@@ -3,6 +3,7 @@
 
 part proofs/laws
 
+import ../signatures
 import ./fraction { Fraction }
 import ./polyline { Polyline, are_points }
 import ./problem { Problem }
@@ -196,6 +197,27 @@ pub fn removing_leaves_the_rest(points: [Point], cut: Int, depth: Int) -> Bool f
   }
 
   rest == second
+}
+
+// Each window that fits in a path is given in its turn, and has the signature of its own points.
+pub fn window_is_its_own_path(
+  path: Polyline<Fraction>,
+  width: Int,
+  stride: Int,
+  depth: Int,
+  at: Size,
+) -> Bool fails Problem {
+  claim if width >= 1 and stride >= 1 and is_possible(path.channels, depth) {
+    succeeds and result == (at * stride + width < path.point_count())
+  }
+
+  window = signatures.window_signatures(path, width, stride, depth).get(at) else return false
+  (start, channels) = (at * stride, path.channels)
+  samples = path.samples[start * channels..(start + width + 1) * channels]
+  own = Signature.of(Polyline<Fraction>.from_samples(samples, channels), depth)
+  found = window.value()
+  proof are_equal(found, own, steps_between(tensor.points_in(samples, channels)))
+  window.start == start and found == own
 }
 
 // A distance is never negative, and is zero only between equal signatures.

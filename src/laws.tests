@@ -14,6 +14,8 @@ test "each law's calls return" (steps: Steps, channels: Channels, depth: Depth, 
   at = Sim.below(points.size)
   expect joined_paths_multiply(points, at, depth) and removing_leaves_the_rest(points, at, depth)
   expect joined_terms_add_up(points, at, List.filled_by(depth, i => i % channels), depth)
+  expect window_is_its_own_path(Polyline<Fraction>.new(points), 2, 1, depth, at)
+    == (at + 2 <= steps.size)
   if at < steps.size {
     expect extra_point_changes_nothing(points, at, Fraction(sixths, 6), depth)
   }

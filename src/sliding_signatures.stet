@@ -9,12 +9,15 @@
 // So each step is worked on at most twice, and an answer comes from its window's own steps alone.
 // The cuts depend only on the width and the stride.
 
+part proofs/sliding_signatures
+
 import ./polyline { Polyline }
 import ./problem { Problem }
 import ./scalar { Scalar }
+import ./series { Step, steps_between }
 import ./signature { Signature }
-import ./slide { Slide, Window }
-import ./tensor { Tensor }
+import ./slide { Answer, Slide, Window, window_count }
+import ./tensor { Tensor, is_possible, points_in }
 
 // Returns the signature of each whole window of a path.
 pub fn window_signatures<T: Scalar>(
@@ -23,20 +26,66 @@ pub fn window_signatures<T: Scalar>(
   stride: Int,
   depth: Int,
 ) -> List<Window<Signature<T>>> fails Problem {
+  claim succeeds == (width >= 1 and stride >= 1 and is_possible(path.channels, depth))
+  claim if succeeds {
+    result.size == window_count(path.point_count(), width, stride) and every at, window in result {
+      window.start == at * stride and is_its_own(window, path.samples, path.channels, width, depth)
+    }
+  }
+
   var sliding = SlidingSignatures<T>.new(path.channels, width, stride, depth)
   sliding.feed_samples(path.samples)
 }
 
-// Gives the signatures of a recording that's still arriving.
-//
-// The tensors may have overflowed, which only spoils the windows that they're part of.
-pub type SlidingSignatures<T: Scalar> {
-  slide: Slide<T>,
+// Whether a window has the signature of its own points. Unless T is exact, that only means that it
+// has the right shape or has overflowed.
+pub spec fn is_its_own<T: Scalar>(
+  window: Window<Signature<T>>,
+  recording: [T],
+  channels: Int,
+  width: Int,
   depth: Int,
+) -> Bool {
+  match window.answer {
+    :ok(signature) =>
+      spans(signature.tensor, recording, channels, depth, window.start, window.start + width)
+    :failed(problem) => problem is :overflow and not T.is_exact()
+  }
+}
+
+// Whether this is the tensor of a recording's points from `first` to `last`.
+pub spec fn spans<T: Scalar>(
+  tensor: Tensor<T>,
+  recording: [T],
+  channels: Int,
+  depth: Int,
+  first: Int,
+  last: Int,
+) -> Bool {
+  opaque
+
+  tensor.channels == channels
+    and tensor.depth() == depth
+    and 0 <= first <= last
+    and (last + 1) * channels <= recording.size
+    and tensor.is_signature_of(
+      steps_between(points_in(recording[first * channels..(last + 1) * channels], channels))
+    )
+}
+
+// Gives the signatures of a recording that's still arriving.
+pub type SlidingSignatures<T: Scalar> { slide: Slide<T>, depth: Int, parts: Parts<T> }
+  claim is_possible(@slide.channels, @depth)
+  claim @parts.are_ready(@slide, @depth, @slide.window_count() * @slide.stride)
+
+// These tensors may have overflowed, which only spoils the windows that they're part of.
+type Parts<T: Scalar> {
   // The beginning of each window that's still to come and starts before the cut. The next is last.
-  beginnings: List<Tensor<T>>,
+  beginnings: List<Tensor<T>> = [],
   // From the cut to the end of the latest window, or none if that window made the cut.
-  ending: Tensor<T>?,
+  ending: Tensor<T>? = none,
+  cut: ProofOnly<Int> = proof_only(0),
+  last_start: ProofOnly<Int> = proof_only(0),
 }
 
 // Sets up the same job as `window_signatures`, for a recording that has no points yet.
@@ -46,68 +95,131 @@ pub fn SlidingSignatures.new(
   stride: Int,
   depth: Int,
 ) -> SlidingSignatures<T> fails Problem {
+  claim succeeds == (width >= 1 and stride >= 1 and is_possible(channels, depth))
+  claim if succeeds {
+    result.slide.has_sizes(channels, width, stride)
+      and result.slide.point_count == 0
+      and result.depth == depth
+  }
+
   slide = Slide<T>.new(channels, width, stride)
   _ = tensor.term_count(channels, depth)
-  SlidingSignatures { slide, depth, beginnings: [], ending: none }
+  SlidingSignatures { slide, depth, parts: Parts {} }
 }
 
 // Adds the next points, and returns the windows that they complete. A piece that has a bad point is
 // refused whole and changes nothing, and that point is counted from the recording's start.
 pub fn SlidingSignatures.feed(edit self, points: [List<T>]) -> List<Window<Signature<T>>>
     fails Problem {
+  claim succeeds == (old @slide).accepts(points)
+  claim if fails {
+    identical(self, old self)
+  } else {
+    @follows(old self, points.flat_map(point => point))
+      and @gives(result, (old @slide).window_count())
+  }
+
   @feed_samples(@slide.interleave(points))
 }
 
 // The same, for a piece that's interleaved, such as x, y, x, y for two channels.
 pub fn SlidingSignatures.feed_samples(edit self, samples: [T]) -> List<Window<Signature<T>>>
     fails Problem {
+  spec skipped = (old @slide).window_count()
+
+  claim succeeds == (old @slide).accepts_samples(samples)
+  claim if fails {
+    identical(self, old self)
+  } else {
+    @follows(old self, samples) and @gives(result, skipped)
+  }
+
   @slide.check(samples)
   var windows = List<Window<Signature<T>>>()
-  for point in samples.chunks(@slide.channels) {
-    start = @slide.push(point) else continue
-    tensor = if @beginnings.pop() is some(beginning) {
-      @join(beginning, start)
-    } else {
-      @cut(start)
-    }
+  channels = @slide.channels
+  for at in 0..samples.size / channels {
+    invariant @follows(old self, samples[..at * channels]) and @gives(windows, skipped)
+    invariant @parts.are_ready(@slide, @depth, @slide.window_count() * @slide.stride)
 
-    windows.push(Window { start, answer: answer_for(tensor) })
+    point = samples[at * channels..(at + 1) * channels]
+    proof spans_stay(@slide, @depth, point)
+    start = @slide.push(point) else continue
+    windows.push(Window { start, answer: answer_for(@parts.next(@slide, @depth, start)) })
   }
 
   windows
 }
 
-// Makes a cut at the end of the window at `start`, and returns that window's tensor.
-fn SlidingSignatures.cut(edit self, start: Int) -> Tensor<T> fails Problem {
-  (width, stride) = (@slide.width, @slide.stride)
-  var from = start + (width - 1) / stride * stride
-  var beginning = @between(from, start + width)
-  while from > start {
-    longer = @between(from - stride, from).times(beginning)
-    @beginnings.push(replace(edit beginning, longer))
-    from -= stride
-  }
-
-  @ending = none
-  beginning
+spec fn SlidingSignatures.follows(self, earlier: SlidingSignatures<T>, samples: [T]) -> Bool {
+  @slide.follows(earlier.slide, samples) and @depth == earlier.depth
 }
 
-// Extends the ending to that of the window at `start`, and returns that window's tensor.
-fn SlidingSignatures.join(edit self, beginning: Tensor<T>, start: Int) -> Tensor<T> fails Problem {
-  end = start + @slide.width
-  latest = @between(end - @slide.stride, end)
-  ending = if @ending is some(earlier) { earlier.times(latest) } else { latest }
+// Whether these are all of the windows so far but the first `skipped`, each with its own signature.
+spec fn SlidingSignatures.gives(self, windows: [Window<Signature<T>>], skipped: Int) -> Bool {
+  @slide.has_windows(windows, skipped) and every window in windows {
+    is_its_own(window, @slide.recording, @slide.channels, @slide.width, @depth)
+  }
+}
+
+// Returns the tensor of the window at `start`, which has just ended.
+fn Parts.next(edit self, slide: Slide<T>, depth: Int, start: Int) -> Tensor<T> fails Problem {
+  proved require slide.has_just_ended(start), is_possible(slide.channels, depth)
+  proved require @are_ready(slide, depth, start)
+
+  claim succeeds and is_between(result, slide, depth, start, start + slide.width)
+  claim @are_ready(slide, depth, start + slide.stride)
+
+  beginning = @beginnings.pop() else return @cut_after(slide, depth, start)
+  end = start + slide.width
+  var ending = between(slide, depth, end - slide.stride, end)
+  if @ending is some(earlier) {
+    proof spans_join(earlier, ending, slide, depth, @cut, end - slide.stride, end)
+    ending = earlier.times(ending)
+  }
+
+  proof spans_join(beginning, ending, slide, depth, start, @cut, end)
   whole = beginning.times(ending)
   @ending = ending
   whole
 }
 
-fn SlidingSignatures.between(self, first: Int, last: Int) -> Tensor<T> fails Problem {
-  var tensor = Tensor<T>.one(@slide.channels, @depth)
-  tensor.prepend_path(@slide.samples(first, last))
+// Makes a cut at the end of the window at `start`, and returns that window's tensor.
+fn Parts.cut_after(edit self, slide: Slide<T>, depth: Int, start: Int) -> Tensor<T> fails Problem {
+  proved require slide.has_just_ended(start), is_possible(slide.channels, depth)
+
+  claim succeeds and is_between(result, slide, depth, start, start + slide.width)
+  claim @are_ready(slide, depth, start + slide.stride)
+
+  (stride, end) = (slide.stride, start + slide.width)
+  later_windows = (slide.width - 1) / stride
+  last_start = start + later_windows * stride
+  var beginnings = List<Tensor<T>>(), beginning = between(slide, depth, last_start, end)
+  for done in 0..later_windows {
+    invariant beginnings.size == done and are_beginnings(beginnings, slide, depth, last_start, end)
+    invariant is_between(beginning, slide, depth, last_start - done * stride, end)
+
+    from = last_start - done * stride
+    earlier = between(slide, depth, from - stride, from)
+    proof spans_join(earlier, beginning, slide, depth, from - stride, from, end)
+    beginnings.push(replace(edit beginning, earlier.times(beginning)))
+  }
+
+  self = Parts { beginnings, cut: proof_only(end), last_start: proof_only(last_start) }
+  beginning
+}
+
+fn between<T: Scalar>(slide: Slide<T>, depth: Int, first: Int, last: Int) -> Tensor<T>
+    fails Problem {
+  proved require max(slide.point_count - 1 - slide.width, 0) <= first <= last < slide.point_count
+
+  claim succeeds == is_possible(slide.channels, depth)
+  claim if succeeds { is_between(result, slide, depth, first, last) }
+
+  var tensor = Tensor<T>.one(slide.channels, depth)
+  tensor.prepend_path(slide.samples(first, last))
   tensor
 }
 
-fn answer_for<T: Scalar>(take tensor: Tensor<T>) -> slide.Answer<Signature<T>> {
+fn answer_for<T: Scalar>(take tensor: Tensor<T>) -> Answer<Signature<T>> {
   :ok(signature.checked(tensor) catch problem { return :failed(problem) })
 }
