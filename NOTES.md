@@ -1,7 +1,7 @@
 # Notes
 
 ## Open questions
-- Should a window's float signature overflow exactly when that of its own points as a path does? Today either one overflows if a number on its way is too large, and they take different ways. So they can disagree where numbers near the largest float cancel, as for 0, 1.5e154, 0 at depth 2. Making them agree means working such a window out from its points, in time that grows with the width.
+- Should a window's float signature overflow exactly when that of its own points as a path does? Today either one overflows if a number on its way is too large, and they take different ways. So they can disagree where numbers near the largest float cancel, as for the window at 1 of 0, 0, 1.5e154, 0, with width 2, stride 1 and depth 2, which overflows though its path gives [0, 0]. Making them agree means working such a window out from its points, in time that grows with the width.
 
 ## Rules that must always hold
 1. With exact scalars, the signature of two joined paths is the product of their signatures.

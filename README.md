@@ -43,11 +43,57 @@ Channels are counted from 0. A *word* is a list of channels, and a signature has
 | `s.log()` | The compact logarithm, whose `terms` belong to the Lyndon words in its `words()` |
 | `log.exp()` | The signature again. In floats with two or more channels, only up to depth 10 |
 | `LogSignature<T>.new(channels, depth, terms)` | A logarithm whose terms you had stored |
+| `window_signatures(path, width, stride, depth)` | The signature of each window that slides along the path |
+| `window_leads(path, width, stride, a, b)`, with an optional `noise` | The lead in each of those windows, or none |
+| `SlidingSignatures<T>.new(channels, width, stride, depth)`, `SlidingLeads<T>.new(channels, width, stride, a, b)`, with an optional `noise` | The same jobs, for a recording that's still arriving |
+| `sliding.feed(points)`, `sliding.feed_samples(samples)` | The windows that the next piece completes |
 | `term_count(channels, depth)` | How many terms a signature would have |
 
-Bad input fails with a `Problem` that says what's wrong. To handle a recording in pieces, start each piece at the last point of the one before, and join their signatures.
+Bad input fails with a `Problem` that says what's wrong. For one signature of a recording that comes in pieces, start each piece at the last point of the one before, and join their signatures.
 
 A lead assumes that the two channels rise and fall together. If one mirrors the other, negate it first, or the answer is reversed.
+
+## Windows
+
+One answer for a whole recording hides when its shape changed. A window that slides along it shows that:
+
+```stet
+import math { tau }
+import local/signatures { Polyline, SlidingLeads, window_leads, window_signatures }
+
+fn main() {
+  // Two waves, which swap the lead at point 200.
+  points = List.filled_by(401, i => {
+    (angle, delay) = (tau * F64(i) / 50.0, if i < 200 { 0.3 } else { -0.3 })
+    [angle.sin(), (angle - delay).sin()].list()
+  })
+
+  // Channel 0 leads from 0 and 100, and channel 1 from 200 and 300.
+  recording = Polyline<F64>.new(points)
+  for window in window_leads(recording, width: 100, stride: 100, a: 0, b: 1) {
+    match window.answer {
+      :ok(some(lead)) => Console.print("from {window.start}, channel {lead.leader} leads")
+      :ok(none) => Console.print("from {window.start}, neither leads")
+      :failed(problem) => Console.print("from {window.start}: {problem}")
+    }
+  }
+
+  windows = window_signatures(recording, width: 100, stride: 100, depth: 2)
+  Console.print(windows[0].value().squared_distance(windows[3].value()).to_fixed(1))  // 27.4
+
+  // The same leads, while the points are still arriving.
+  var leads = SlidingLeads<F64>.new(channels: 2, width: 100, stride: 100, a: 0, b: 1)
+  for piece in points.chunks(150) {
+    Console.print("{leads.feed(piece).map(window => window.start)}")  // [0], [100], [200, 300]
+  }
+}
+```
+
+The width and the stride are counted in steps, and can be any whole number from 1 up. Below that, the call fails with `no_width` or `no_stride`. Windows start at point 0 and at each multiple of the stride, and run to the point that's the width later, both included. Only whole windows count, so a short recording has none.
+
+A window's `answer` is that of its own points taken as a path, so a glitch spoils only the windows that hold it. If it overflows a float, it's `:failed(:overflow)`, and the other windows still get theirs. `window.value()` returns the answer, or fails with that reason. Leads and fractions are exact. A float signature can differ from that of `Signature.of` by rounding, and where numbers near the largest float cancel, one of the two may overflow when the other doesn't.
+
+A piece is any number of whole points, even none, and doesn't repeat the last point of the one before. However the recording is cut, the answers are the same to the last bit. A piece with an uneven point, an infinity or a NaN is refused whole, with that point's position from the recording's start, and feeding goes on as if it had never been offered.
 
 ## Floats or fractions
 
@@ -82,6 +128,18 @@ The package sets no limit short of what a list can hold, and a signature that do
 | Floats | 10,000 | 10 | 5 | 111,110 | 0.3 s | 2 ms |
 | Fractions | 10,000 | 3 | 4 | 120 | 0.4 s | 0.1 ms |
 
+Windows take time in proportion to the points and the windows, whatever the width. These times are for 2 channels and depth 4, and are about the same if the points are fed one at a time.
+
+| Scalars | Points | Width | Stride | Signatures | Leads |
+|-|-:|-:|-:|-:|-:|
+| Floats | 200,000 | 10 | 1 | 0.3 s | 0.2 s |
+| Floats | 200,000 | 1,000 | 1 | 0.3 s | 0.2 s |
+| Floats | 200,000 | 50,000 | 1 | 0.2 s | 0.1 s |
+| Floats | 200,000 | 50,000 | 100 | 0.02 s | 0.04 s |
+| Fractions | 10,000 | 1,000 | 1 | 1 s | 0.02 s |
+
+That's the total, and feeds don't share it evenly: for signatures, about one point in each width does a whole window's work, and for leads, the point that completes the first window does. Between feeds, a job keeps up to four widths of points, and a signature for each window that's under way. With a `Scalar` of your own, each lead is worked out from all of its window's points.
+
 ## What's proved, and what's tested
 
 Each proof is about calls that return or fail. That a call doesn't panic, or run forever, is only tested. The proofs rely on the claims of Stet's `big` and standard libraries.
@@ -96,6 +154,12 @@ Each proof is about calls that return or fail. That a call doesn't panic, or run
 **Proved of areas and leads** (proved.stet):
 - With fractions, the signed area is exactly what the shoelace formula gives. A lead is reported exactly when the size of that area is above `noise`, so never when it's zero, and the area's sign picks the leader.
 - With floats, a lead follows what `signed_area` returns in the same way, and fails only if that does or `noise` is negative or not finite. That `signed_area` gives the float nearest to the true area is only tested.
+
+**Proved of windows** (src/slide.stet, src/sliding_signatures.stet, src/sliding_leads.stet and src/laws.stet), for a whole path and for each feed:
+- Every whole window is given once, in order and with its position, by the feed that completes it.
+- With fractions, each window has exactly the signature of its own points. So no other point, and no way of cutting the recording, can change it.
+- A call is refused only for a bad setting or a bad piece, and always for those. A piece that's refused changes nothing.
+- A window's lead is between the two channels that were asked for, and the area that it reports is finite and above `noise`. That it's the right lead is only tested.
 
 **Proved of the limit on `log.exp()`** (src/log_signature.stet and proved.stet): with floats, it fails with `too_deep_for_floats` exactly when there are two or more channels and the depth is above 10. With fractions, it never fails that way.
 
@@ -114,6 +178,9 @@ Each proof is about calls that return or fail. That a call doesn't panic, or run
 - That signatures, joins, logarithms and distances in floats come close to the exact ones. No law is proved for floats, which round.
 - That a float `log().exp()` comes close wherever it isn't refused, that the refusal comes before the work, and that a `Scalar` of your own has no limit.
 - That a float area is the nearest one to the exact area. It and its sums of products are compared with fractions, from the smallest floats to the largest.
+- That a window's lead is exactly that of its own points, and its float signature is close to theirs, by a slow model that cuts each window out.
+- That other points and the cutting of a recording change no lead, and no bit of a float signature.
+- That the time for windows doesn't grow with the width, nor their memory with the recording.
 - That memory is in proportion to the terms, and that no call on one channel's signature takes more than depth².
 - Converting fractions to and from floats, and printing them.
-- Which `Problem` a refusal gives.
+- Which `Problem` a refusal gives, and the position in it.
