@@ -26,6 +26,7 @@ pub type Slide<T: Scalar> {
   pub readonly stride: Int,
   // How many points have arrived.
   pub readonly point_count: Int,
+  // The samples of all of those points.
   pub readonly recording: ProofOnly<List<T>>,
   // The samples from point `oldest` onward. They reach back two widths, or else to the start.
   recent: List<T>,

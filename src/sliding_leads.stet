@@ -117,6 +117,7 @@ pub fn SlidingLeads.feed_samples(edit self, samples: [T]) -> List<Window<Lead<T>
   var windows = List<Window<Lead<T>?>>()
   channels = @slide.channels
   for at in 0..samples.size / channels {
+    // The points before this one are recorded, and their windows are given.
     invariant @follows(old self, samples[..at * channels]) and @gives(windows, skipped)
 
     start = @slide.push(samples[at * channels..(at + 1) * channels]) else continue

@@ -84,6 +84,7 @@ type Parts<T: Scalar> {
   beginnings: List<Tensor<T>> = [],
   // From the cut to the end of the latest window, or none if that window made the cut.
   ending: Tensor<T>? = none,
+  // The points at which the cut is, and at which the last of those windows starts.
   cut: ProofOnly<Int> = proof_only(0),
   last_start: ProofOnly<Int> = proof_only(0),
 }
@@ -138,7 +139,10 @@ pub fn SlidingSignatures.feed_samples(edit self, samples: [T]) -> List<Window<Si
   var windows = List<Window<Signature<T>>>()
   channels = @slide.channels
   for at in 0..samples.size / channels {
+    // The points before this one are recorded, and their windows are given.
     invariant @follows(old self, samples[..at * channels]) and @gives(windows, skipped)
+
+    // The parts are those that the next window needs.
     invariant @parts.are_ready(@slide, @depth, @slide.window_count() * @slide.stride)
 
     point = samples[at * channels..(at + 1) * channels]
@@ -196,6 +200,8 @@ fn Parts.cut_after(edit self, slide: Slide<T>, depth: Int, start: Int) -> Tensor
   var beginnings = List<Tensor<T>>(), beginning = between(slide, depth, last_start, end)
   for done in 0..later_windows {
     invariant beginnings.size == done and are_beginnings(beginnings, slide, depth, last_start, end)
+
+    // Each beginning reaches back one stride farther than the one before.
     invariant is_between(beginning, slide, depth, last_start - done * stride, end)
 
     from = last_start - done * stride
