@@ -1,7 +1,7 @@
 # Notes
 
 ## Open questions
-- Should a window's float signature overflow exactly when that of its own points as a path does? Today either one overflows if a number on its way is too large, and they take different ways. So they can disagree where numbers near the largest float cancel, as for the window at 1 of 0, 0, 1.5e154, 0, with width 2, stride 1 and depth 2, which overflows though its path gives [0, 0]. Making them agree means working such a window out from its points, in time that grows with the width.
+- Should exact terms that no path has be refused? The ticket for restoring lists no such refusal, but they'd break rules 2 and 5. For example, [1, 0, 0, 0, 0, 0] with 2 channels and depth 2 wouldn't give the identity when joined to its reverse, nor come back from its logarithm. So fractions refuse them, with `not_a_signature`. Floats can't, since rounding leaves real signatures slightly off too, and nor can a caller's own scalar unless it says `never_rounds`.
 
 ## Rules that must always hold
 1. With exact scalars, the signature of two joined paths is the product of their signatures.
@@ -12,10 +12,12 @@
 6. Exact scalars never round or overflow, and `==` on fractions compares their values, whatever signs they were made with.
 7. Bad input is refused with a reason, and no answer ever holds a NaN or an infinity.
 8. In floats, with two or more channels and a depth above 10, `exp()` never gives a signature. That limit refuses no other call.
-9. A window's answer is that of its own points taken as a path. That's exact for fractions, and for every lead and its area with any scalar. A float signature may differ by rounding alone.
+9. A window's answer is that of its own points taken as a path. That's exact for fractions, and for every lead and its area with any scalar. A float signature may differ by rounding, and near the largest float, either it or that of the path may overflow when the other doesn't. The owner has settled that this stays, for the sake of rule 12.
 10. Changing points outside a window never changes its answer, even in a float's last bit.
 11. However a recording is cut into pieces, the answers are those for the whole recording at once, to the last bit. A piece that's refused changes nothing.
 12. In floats, the time for windows goes with the number of points and windows, and not with the width. The memory kept between feeds doesn't grow with the recording, and a width costs nothing until its points arrive.
+13. A signature restored from its own terms equals the original, at any depth, and in floats to the last bit.
+14. Restoring never alters a term.
 
 ## Other rules
 - A path of one point is allowed, and has the identity as its signature. A path of no points is refused, since it has no number of channels.
@@ -26,7 +28,7 @@
 - A channel never leads itself.
 - A float signature, logarithm or distance fails with `overflow` if a number on the way to it is too large, even where the answer would fit.
 - The compact logarithm is the logarithm's coefficients at the Lyndon words, and not its coordinates in the basis of Lyndon brackets, which some libraries give. The two agree up to depth 2, and can differ beyond it.
-- A logarithm is the only way to restore a stored signature. So one in floats, with two or more channels and a depth above 10, can't be restored.
+- Restoring reports bad channels or a bad depth first, as `identity` does. Next comes the wrong number of terms, then the first infinity or NaN, and last, exact terms that no path has.
 - The last bits of a window's float signature can depend on the stride and the window's position, as well as on its points.
 - A bad width is reported before a bad stride, and both before any other bad setting.
 - A piece that has both an uneven point and an infinity or a NaN is refused for the uneven one, as a path is. Points in the gaps between windows are checked too.
