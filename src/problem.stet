@@ -27,6 +27,8 @@ pub type Problem =
   | no_width
   // The stride from one window to the next is below 1.
   | no_stride
+  // A signature with these channels and this depth has to have this many terms.
+  | expected_signature_terms(Int)
 
 pub Problem is Shown {
   fn text(self) -> Text {
@@ -46,6 +48,7 @@ pub Problem is Shown {
         + "{max_float_exp_depth}: use fractions, from the points onward"
       :no_width => "the width of a window has to be at least 1"
       :no_stride => "the stride between windows has to be at least 1"
+      :expected_signature_terms(count) => "that signature needs {count.with_noun("term", "terms")}"
     }
   }
 }

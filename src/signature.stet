@@ -41,6 +41,14 @@ pub fn Signature.of(path: Polyline<T>, depth: Int) -> Signature<T> fails Problem
   checked(tensor)
 }
 
+// Restores a signature from its terms, in the order that `terms` lists them. No term is altered.
+pub fn Signature.from_terms(channels: Int, depth: Int, terms: [T]) -> Signature<T> fails Problem {
+  expected = tensor.term_count(channels, depth)
+  if terms.size != expected { fail :expected_signature_terms(expected) }
+  if terms.find_where(x => not x.is_real()) is some(at) { fail :not_finite(at) }
+  Signature { tensor: Tensor<T>.from_terms(channels, depth, terms) }
+}
+
 pub fn Signature.channels(self) -> Int { @tensor.channels }
 
 pub fn Signature.depth(self) -> Int { @tensor.depth() }

@@ -396,3 +396,124 @@ test "with one channel, no call takes more than depth squared" {
 
   expect distance < 1e-12
 }
+
+fn restored<T: Scalar>(signature: Signature<T>) -> Signature<T> {
+  Signature<T>.from_terms(signature.channels(), signature.depth(), signature.terms())
+}
+
+fn halves<T: Scalar>(numerators: [Int]) -> List<T> { numerators.map(n => T.whole(n).over(2)) }
+
+fn whole_signature<T: Scalar>(points: [List<Int>], depth: Int) -> Signature<T> {
+  Signature.of(Polyline<T>.new(points.map(point => point.map(n => T.whole(n)))), depth)
+}
+
+fn expect_a_restored_signature_to_be_ordinary<T: Scalar>() {
+  corner = Signature<T>.from_terms(2, 2, halves<T>([4, 6, 4, 12, 0, 9]))
+  expect corner == whole_signature<T>([[0, 0], [2, 0], [2, 3]], 2)
+  expect corner.term([0, 1]) == T.whole(6) and corner.term([]) == T.whole(1)
+  expect corner.log().terms == halves<T>([4, 6, 6])
+  expect corner.reversed().terms() == halves<T>([-4, -6, 4, 0, 12, 9])
+
+  up = Signature<T>.from_terms(2, 2, halves<T>([0, 4, 0, 0, 0, 4]))
+  expect corner.join(up).terms() == halves<T>([4, 10, 4, 20, 0, 25])
+
+  right = Signature<T>.from_terms(2, 2, halves<T>([4, 0, 4, 0, 0, 0]))
+  expect corner.without_beginning(right).terms() == halves<T>([0, 6, 0, 0, 0, 9])
+  expect corner.squared_distance(right) == T.whole(261).over(4)
+}
+
+test "a restored signature is an ordinary one" {
+  expect_a_restored_signature_to_be_ordinary<F64>()
+  expect_a_restored_signature_to_be_ordinary<Fraction>()
+  expect_a_restored_signature_to_be_ordinary<OwnScalar>()
+}
+
+fn expect_other_shapes_to_be_restored<T: Scalar>() {
+  expect Signature<T>.from_terms(2, 2, List.filled(6, T.whole(0))) == Signature<T>.identity(2, 2)
+  expect Signature<T>.from_terms(1, 3, halves<T>([6, 9, 9])) == whole_signature<T>([[0], [3]], 3)
+  expect Signature<T>.from_terms(3, 1, halves<T>([2, -4, 10]))
+    == whole_signature<T>([[0, 0, 0], [1, -2, 5]], 1)
+}
+
+test "the identity, one channel and one level are restored" {
+  expect_other_shapes_to_be_restored<F64>()
+  expect_other_shapes_to_be_restored<Fraction>()
+  expect_other_shapes_to_be_restored<OwnScalar>()
+}
+
+fn expect_bad_sizes_to_be_refused<T: Scalar>() {
+  zeros = List.filled(each(0, 5, 7), T.whole(0))
+  expect Signature<T>.from_terms(2, 2, zeros) fails :expected_signature_terms(6)
+  expect Signature<T>.from_terms(2, 47, zeros) fails :expected_signature_terms(281_474_976_710_654)
+
+  terms = halves<T>([4, 6, 4, 12, 0, 9])
+  expect Signature<T>.from_terms(each(0, -1), each(2, 0), terms) fails :no_channels
+  expect Signature<T>.from_terms(2, each(0, -1), terms) fails :no_depth
+  expect Signature<T>.from_terms(2, each(64, Int.max_value()), terms) fails :too_many_terms
+}
+
+test "restoring refuses bad sizes, and then the wrong number of terms" {
+  expect_bad_sizes_to_be_refused<F64>()
+  expect_bad_sizes_to_be_refused<Fraction>()
+}
+
+expect "{Problem.expected_signature_terms(6)}" == "that signature needs 6 terms"
+expect "{Problem.expected_signature_terms(1)}" == "that signature needs 1 term"
+
+test "restoring refuses the first infinity or NaN, once the count is right" {
+  (nan, infinity) = (F64.nan(), F64.infinity())
+  terms = [2.0, 3.0, 2.0, nan, 0.0, infinity]
+  expect Signature<F64>.from_terms(2, 2, terms) fails :not_finite(3)
+  expect Signature<OwnScalar>.from_terms(2, 2, terms.map(model.own)) fails :not_finite(3)
+  expect Signature<F64>.from_terms(2, 1, [-infinity, 0.0]) fails :not_finite(0)
+  expect Signature<F64>.from_terms(2, 1, [0.0, infinity]) fails :not_finite(1)
+  expect Signature<F64>.from_terms(2, 2, [2.0, 3.0, nan]) fails :expected_signature_terms(6)
+}
+
+fn bits(terms: [F64]) -> List<u64> { terms.map(x => x.bits()) }
+
+test "a deep float signature is restored to the last bit, in under a second" {
+  signature = float_signature([[0.1, 0.7], [0.4, -0.2], [1.3, 0.9], [0.6, 0.3]], 16)
+  expect signature.terms().size == 131_070
+
+  again = tasks.isolated(limits: tasks.Limits { cpu: :total(1s) }, () => restored(signature))
+  expect again == signature and bits(again.terms()) == bits(signature.terms())
+}
+
+test "restoring alters no float, even a negative zero or the smallest or largest" {
+  terms = [-0.0, F64.from_bits(1), F64.max_value(), -F64.max_value(), 0.1, 0.0]
+  expect bits(Signature<F64>.from_terms(2, 2, terms).terms()) == bits(terms)
+}
+
+test "fractions are restored exactly" {
+  points: model.Points = [origin(2), [Fraction(1, 3), Fraction(2)], [Fraction(-1), Fraction(1, 7)]]
+  terms = [(-1, 1), (1, 7), (1, 2), (20, 21), (-23, 21), (1, 98)].map(((n, d)) => Fraction(n, d))
+  expect Signature<Fraction>.from_terms(2, 2, terms) == exact_signature(points, 2)
+
+  deep = exact_signature(points, 6)
+  expect deep.terms().size == 126 and restored(deep) == deep
+}
+
+fn expect_each_call_to_be_restored<T: Scalar>(points: [List<T>], depth: Int) {
+  whole = Signature.of(Polyline<T>.new(points), depth)
+  half = Signature.of(Polyline<T>.new(points[..=points.size / 2]), depth)
+  made = [
+    whole,
+    whole.reversed(),
+    whole.join(half),
+    whole.without_beginning(half),
+    whole.log().exp(),
+  ]
+  for signature in made { expect restored(signature) == signature }
+}
+
+test "a signature is restored from its own terms, whichever call made it" (
+  steps: Steps,
+  channels: Channels,
+  depth: Depth,
+) {
+  points = walk(origin(channels), steps)
+  expect_each_call_to_be_restored(points, depth)
+  expect_each_call_to_be_restored(points.map(model.to_floats), depth)
+  expect_each_call_to_be_restored(points.map(point => model.to_floats(point).map(model.own)), depth)
+}

@@ -126,3 +126,18 @@ test "a glitch spoils just the windows that hold it, and leaves every bit of the
     }
   }
 }
+
+fn expect_windows_to_be_restored<T: Scalar>() {
+  windows = windows_of(short_recording<T>(), 2, 1, 4)
+  expect windows.size == 4
+  for window in windows {
+    stored = window.value().terms()
+    expect stored.size == 30 and Signature<T>.from_terms(2, 4, stored) == window.value()
+  }
+}
+
+test "a window's signature is restored from its own terms" {
+  expect_windows_to_be_restored<F64>()
+  expect_windows_to_be_restored<Fraction>()
+  expect_windows_to_be_restored<OwnScalar>()
+}

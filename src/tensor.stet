@@ -106,6 +106,20 @@ pub fn Tensor.one(channels: Int, depth: Int) -> Tensor<T> fails Problem {
   Tensor { channels, levels }
 }
 
+// Returns the tensor whose empty word has the term 1, and whose other levels are these terms.
+pub fn Tensor.from_terms(channels: Int, depth: Int, terms: [T]) -> Tensor<T> {
+  proved require is_possible(channels, depth), terms.size == word_count(channels, depth)
+
+  var levels: List<List<T>> = [[T.whole(1)]], start = 0
+  for k in 1..depth + 1 {
+    end = start + channels.pow(k)
+    levels.push(copy terms[start..end])
+    start = end
+  }
+
+  Tensor { channels, levels }
+}
+
 pub fn Tensor.depth(self) -> Int { @levels.size - 1 }
 
 // Returns none if the word is too long, or has a letter that isn't a channel.
