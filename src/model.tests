@@ -123,6 +123,30 @@ fn power_term(points: Points, word: [Int], n: Int) -> Fraction {
   total
 }
 
+// By Ree's theorem, terms are a signature exactly when the product of any two words' terms is the
+// sum of the terms of all the ways to interleave those words.
+pub fn is_signature(channels: Int, depth: Int, terms: [Fraction]) -> Bool {
+  words = all_words(channels, depth)
+  for i, u in words {
+    for j, v in words {
+      if u.size + v.size > depth { break }
+      var total = Fraction(0)
+      for word in shuffles(u, v) {
+        total = total.add(terms[words.find(word) else panic("a shuffle is within the depth")])
+      }
+
+      if total != terms[i].mul(terms[j]) { return false }
+    }
+  }
+
+  true
+}
+
+fn shuffles(u: [Int], v: [Int]) -> List<List<Int>> {
+  if u.is_empty() or v.is_empty() { return [u + v] }
+  shuffles(u[1..], v).map(rest => u[..1] + rest) + shuffles(u, v[1..]).map(rest => v[..1] + rest)
+}
+
 // A scalar of a caller's own. It's as large and as fast as a float, and rounds in the same way.
 pub data OwnScalar { value: F64 }
 

@@ -29,6 +29,8 @@ pub type Problem =
   | no_stride
   // A signature with these channels and this depth has to have this many terms.
   | expected_signature_terms(Int)
+  // These exact terms contradict each other, so no path has them as its signature.
+  | not_a_signature
 
 pub Problem is Shown {
   fn text(self) -> Text {
@@ -49,6 +51,7 @@ pub Problem is Shown {
       :no_width => "the width of a window has to be at least 1"
       :no_stride => "the stride between windows has to be at least 1"
       :expected_signature_terms(count) => "that signature needs {count.with_noun("term", "terms")}"
+      :not_a_signature => "no path has a signature with those terms"
     }
   }
 }

@@ -8,6 +8,10 @@ pub trait Scalar: Owned + Copy + Equal {
   // True only of F64, for which `LogSignature.exp` limits the depth. Other scalars leave it out.
   const is_float: Bool = false
 
+  // Set this if the arithmetic is exact and `==` compares values. Then `Signature.from_terms`
+  // refuses terms that no path has. With a scalar that rounds, it would refuse real signatures too.
+  const never_rounds: Bool = false
+
   // A scalar that never rounds says so, and says which number each of its values is. These two are
   // only for proofs, and the signatures' laws follow from the claims below.
   spec is_exact() -> Bool { false }
@@ -83,6 +87,8 @@ pub F64 is Scalar {
 }
 
 pub Fraction is Scalar {
+  never_rounds = true
+
   spec fn is_exact() -> Bool { true }
   spec fn exact(self) -> Rational { @value() }
   fn whole(n: Int) -> Fraction { Fraction(n) }

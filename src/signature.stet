@@ -42,11 +42,18 @@ pub fn Signature.of(path: Polyline<T>, depth: Int) -> Signature<T> fails Problem
 }
 
 // Restores a signature from its terms, in the order that `terms` lists them. No term is altered.
+//
+// With fractions, terms that no path has fail with `not_a_signature`, since `reversed` and `log`
+// would give wrong answers for them. Floats aren't checked, as rounding leaves any of them a bit
+// off.
 pub fn Signature.from_terms(channels: Int, depth: Int, terms: [T]) -> Signature<T> fails Problem {
   expected = tensor.term_count(channels, depth)
   if terms.size != expected { fail :expected_signature_terms(expected) }
   if terms.find_where(x => not x.is_real()) is some(at) { fail :not_finite(at) }
-  Signature { tensor: Tensor<T>.from_terms(channels, depth, terms) }
+
+  restored = Tensor<T>.from_terms(channels, depth, terms)
+  if T.never_rounds and not restored.is_from_a_path() { fail :not_a_signature }
+  Signature { tensor: restored }
 }
 
 pub fn Signature.channels(self) -> Int { @tensor.channels }

@@ -1,3 +1,4 @@
+import sim
 import tasks
 import ./fraction { Fraction }
 import ./model { Channels, Depth, OwnScalar, Steps, exact_signature, float_signature, origin, walk }
@@ -516,4 +517,67 @@ test "a signature is restored from its own terms, whichever call made it" (
   expect_each_call_to_be_restored(points, depth)
   expect_each_call_to_be_restored(points.map(model.to_floats), depth)
   expect_each_call_to_be_restored(points.map(point => model.to_floats(point).map(model.own)), depth)
+}
+
+test "fractions that no path has are refused" {
+  // A path that moves by 1 has 1/2 at [0, 0], and the second has the wrong sum at [0, 1] and [1,
+  // 0].
+  terms = halves<Fraction>(each([2, 0, 0, 0, 0, 0], [4, 6, 4, 12, 1, 9]))
+  expect Signature<Fraction>.from_terms(2, 2, terms) fails :not_a_signature
+  expect Signature<Fraction>.from_terms(1, 3, halves<Fraction>([6, 9, 8])) fails :not_a_signature
+  expect Signature<Fraction>.from_terms(2, 2, terms[..5]) fails :expected_signature_terms(6)
+}
+
+expect "{Problem.not_a_signature}" == "no path has a signature with those terms"
+
+test "a scalar that may round is taken at its word" {
+  expect Signature<F64>.from_terms(1, 2, [1.0, 0.0]).terms() == [1.0, 0.0]
+
+  terms = halves<OwnScalar>([2, 0])
+  expect Signature<OwnScalar>.from_terms(1, 2, terms).terms() == terms
+}
+
+// Adding to one word's term and taking from its mirror's leaves a signature in some cases, such as
+// [0, 1] at depth 2. In others, such as [0, 0, 0, 1] at depth 4, `reversed` would still invert it.
+test "changed fractions are restored only if they're still a signature, and then obey the laws" (
+  steps: Steps,
+  channels: Channels,
+  depth: Depth,
+  amount: model.Numerator,
+  is_mirrored: Bool,
+) {
+  words = model.all_words(channels, depth)
+  at = Sim.below(words.size)
+  mirror = words.find(words[at].reversed()) else panic("a word's mirror is a word")
+
+  var terms = exact_signature(walk(origin(channels), steps), depth).terms()
+  terms[at] = terms[at].add(Fraction(amount))
+  if is_mirrored { terms[mirror] = terms[mirror].sub(Fraction(amount)) }
+
+  if not model.is_signature(channels, depth, terms) {
+    expect Signature<Fraction>.from_terms(channels, depth, terms) fails :not_a_signature
+    return
+  }
+
+  signature = Signature<Fraction>.from_terms(channels, depth, terms)
+  expect signature.terms() == terms and signature.log().exp() == signature
+  expect signature.join(signature.reversed()) == Signature<Fraction>.identity(channels, depth)
+}
+
+test "deep and wide fractions are restored, but not with any one term changed" {
+  (channels, depth) = each((1, 25), (2, 7), (3, 4), (9, 2))
+  points = List.filled_by(5, i => List.filled_by(channels, c => Fraction((i * i + c * i) % 7, 4)))
+  signature = exact_signature(points, depth)
+  expect restored(signature) == signature
+
+  for at, term in signature.terms() {
+    var terms = signature.terms()
+    terms[at] = term.add(Fraction(1, 1 << 60))
+    expect Signature<Fraction>.from_terms(channels, depth, terms) fails :not_a_signature
+  }
+}
+
+test "the signature of any exact logarithm is restored" (numbers: [model.Numerator; 14]) {
+  signature = LogSignature<Fraction>.new(2, 5, numbers.map(n => Fraction(n, 2))).exp()
+  expect restored(signature) == signature
 }
