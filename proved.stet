@@ -1,9 +1,11 @@
-// What's proved about leads, for each of the two scalars. The package's users can't import this.
-// The laws of signatures are in src/laws.stet.
+// What's proved about leads, for each of the two scalars, and about restoring floats. The package's
+// users can't import this. The laws of signatures are in src/laws.stet.
 
 import ./src/fraction { Fraction, Ratio, dot_ratio, product, ratio_of }
 import ./src/polyline { Lead, Polyline, lead_for, shoelace_factors }
 import ./src/scalar { Scalar }
+import ./src/signature { Signature }
+import ./src/tensor
 
 // With fractions, the signed area is exactly the shoelace sum.
 pub fn exact_area(path: Polyline<Fraction>, x: Int, y: Int) -> Fraction {
@@ -63,6 +65,16 @@ pub fn float_lead(path: Polyline<F64>, a: Int, b: Int, noise: F64) -> Lead<F64>?
   area = path.signed_area(a, b)
   proof float_decision(area, a, b, noise)
   lead
+}
+
+// A float signature's own terms are never refused, and each comes back to the last bit.
+pub fn float_restored(original: Signature<F64>) -> Signature<F64> {
+  proved require tensor.is_possible(original.channels(), original.depth())
+
+  claim succeeds and result.channels() == original.channels() and result.depth() == original.depth()
+  claim if succeeds and result.terms() returns terms { identical(terms, original.terms()) }
+
+  Signature<F64>.from_terms(original.channels(), original.depth(), original.terms())
 }
 
 // The claims about input say `is_real`, as the code does. For a float, that's just being finite.

@@ -220,6 +220,23 @@ pub fn window_is_its_own_path(
   window.start == start and found == own
 }
 
+// A path's signature that's restored from its own terms is the same one. That those terms are never
+// refused is only tested.
+pub fn restoring_gives_it_back(points: [Point], depth: Int) -> Bool fails Problem {
+  claim if succeeds { result }
+
+  original = signature_of(points, depth)
+  restored = Signature<Fraction>.from_terms(original.channels(), depth, original.terms())
+  proof {
+    terms_fix_levels(restored.tensor.levels[1..], original.tensor.levels[1..])
+    tensor.term_is_known(original.tensor, steps_of(points), 0, 0)
+    series.opens(steps_of(points), [], 1)
+    fraction.equals_by_value(restored.tensor.levels[0][0], original.tensor.levels[0][0])
+  }
+
+  restored == original
+}
+
 // A distance is never negative, and is zero only between equal signatures.
 pub fn distance_tells_apart(a: Signature<Fraction>, b: Signature<Fraction>) -> Bool fails Problem {
   claim if a.channels() == b.channels() and a.depth() == b.depth() { succeeds and result }

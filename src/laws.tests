@@ -9,6 +9,7 @@ test "each law's calls return" (steps: Steps, channels: Channels, depth: Depth, 
   expect segment_has_its_formula(points[0], last, List.filled_by(depth, i => i % channels), depth)
   expect moving_changes_nothing(points, last, depth)
   expect retracing_gives_identity(points, depth) and reversing_runs_backward(points, depth)
+  expect restoring_gives_it_back(points, depth)
   expect distance_tells_apart(signature_of(points, depth), signature_of(points.reversed(), depth))
 
   at = Sim.below(points.size)

@@ -47,13 +47,28 @@ pub fn Signature.of(path: Polyline<T>, depth: Int) -> Signature<T> fails Problem
 // would give wrong answers for them. Floats aren't checked, as rounding leaves any of them a bit
 // off.
 pub fn Signature.from_terms(channels: Int, depth: Int, terms: [T]) -> Signature<T> fails Problem {
+  spec is_well_formed = is_possible(channels, depth)
+    and terms.size == tensor.word_count(channels, depth)
+    and terms.all(x => x.is_real())
+
+  claim if not is_well_formed { fails }
+  claim if is_well_formed and T.whole(1).is_real() {
+    succeeds or (T.never_rounds and (fails :not_a_signature))
+  }
+
+  claim if succeeds {
+    result.channels() == channels and result.depth() == depth and identical(result.terms(), terms)
+  }
+
+  claim if succeeds { identical(result.tensor.levels[0], [T.whole(1)]) }
+
   expected = tensor.term_count(channels, depth)
   if terms.size != expected { fail :expected_signature_terms(expected) }
   if terms.find_where(x => not x.is_real()) is some(at) { fail :not_finite(at) }
 
   restored = Tensor<T>.from_terms(channels, depth, terms)
   if T.never_rounds and not restored.is_from_a_path() { fail :not_a_signature }
-  Signature { tensor: restored }
+  checked(restored)
 }
 
 pub fn Signature.channels(self) -> Int { @tensor.channels }

@@ -110,8 +110,22 @@ pub fn Tensor.one(channels: Int, depth: Int) -> Tensor<T> fails Problem {
 pub fn Tensor.from_terms(channels: Int, depth: Int, terms: [T]) -> Tensor<T> {
   proved require is_possible(channels, depth), terms.size == word_count(channels, depth)
 
+  claim result.channels == channels and result.depth() == depth
+  claim identical(result.levels[0], [T.whole(1)])
+  claim identical(result.levels[1..].flat_map(level => level), terms)
+  claim if terms.all(x => x.is_real()) and T.whole(1).is_real() { result.is_finite() }
+
   var levels: List<List<T>> = [[T.whole(1)]], start = 0
   for k in 1..depth + 1 {
+    invariant levels.size == k and has_level_sizes(levels, channels)
+    invariant identical(levels[0], [T.whole(1)])
+    invariant start == word_count(channels, k - 1) and start <= terms.size
+    invariant identical(levels[1..].flat_map(level => level), terms[..start])
+    invariant if terms.all(x => x.is_real()) and T.whole(1).is_real() {
+      levels.all(level => level.all(x => x.is_real()))
+    }
+
+    proof word_count_grows(channels, k, depth)
     end = start + channels.pow(k)
     levels.push(copy terms[start..end])
     start = end
@@ -259,7 +273,7 @@ pub fn Tensor.is_from_a_path(self) -> Bool {
 fn nested_commutators<T: Scalar>(level: [T], length: Int, channels: Int) -> List<T> {
   claim result.size == level.size
 
-  if length == 0 { return level.map(_ => T.whole(0)) }
+  if length == 0 { return List.filled(level.size, T.whole(0)) }
 
   // Each pass takes in one more letter c, so the word cuv loses the term of ucv.
   var terms = copy level

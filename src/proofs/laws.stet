@@ -204,3 +204,13 @@ proof fn gaps_add_up(a: Tensor<Fraction>, b: Tensor<Fraction>, k: Int, position:
   fraction.equals_by_value(x, y)
   rational.adds_a_square(signature.squared_gaps(a, b, k, position - 1), x.value(), y.value())
 }
+
+// There's only one way to cut a list of terms into levels of given sizes.
+proof fn terms_fix_levels(a: [List<Fraction>], b: [List<Fraction>]) {
+  require a.size == b.size, every k in 0..a.size { a[k].size == b[k].size }
+  require identical(a.flat_map(level => level), b.flat_map(level => level))
+
+  claim identical(a, b)
+
+  if a.size > 0 { terms_fix_levels(a[..a.size - 1], b[..b.size - 1]) }
+}
