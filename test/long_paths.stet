@@ -1,7 +1,7 @@
-// Checks the package's rules on paths that are far longer than the generated tests draw.
+// Checks the package's rules on paths that are far longer or deeper than the generated tests draw.
 import math { pi, tau }
 import random
-import signatures { Fraction, Polyline, Signature }
+import signatures { Fraction, Polyline, Scalar, Signature }
 
 fn check(holds: Bool, rule: Str) {
   if not holds { panic("broken: {rule}") }
@@ -41,7 +41,16 @@ fn a_long_exact_recording() {
   check(whole.log().exp() == whole, "the logarithm loses nothing")
 }
 
+fn restore_a_deep_signature<T: Scalar>(depth: Int) {
+  samples = [1, 7, 4, -2, 13, 9, 6, 3].map(n => T.whole(n).over(10))
+  original = Signature.of(Polyline<T>.from_samples(samples, 2), depth)
+  restored = Signature<T>.from_terms(2, depth, original.terms())
+  check(restored == original, "a signature is restored from its own terms")
+}
+
 fn main() {
   a_million_points_around_a_circle()
   a_long_exact_recording()
+  restore_a_deep_signature<F64>(20)
+  restore_a_deep_signature<Fraction>(14)
 }
