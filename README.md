@@ -36,6 +36,7 @@ Channels are counted from 0. A *word* is a list of channels, and a signature has
 | `Signature.of(path, depth)` | The path's signature |
 | `Signature<T>.identity(channels, depth)` | The signature of a path that doesn't move |
 | `s.term(word)`, `s.terms()` | One term, or all of them with shorter words first |
+| `Signature<T>.from_terms(channels, depth, terms)` | A signature whose `terms()` you had stored |
 | `s.join(next)` | The signature of one path followed by another |
 | `s.reversed()` | The signature of the path run backward |
 | `s.without_beginning(beginning)` | The signature of the rest of the path |
@@ -52,6 +53,40 @@ Channels are counted from 0. A *word* is a list of channels, and a signature has
 Bad input fails with a `Problem` that says what's wrong. For one signature of a recording that comes in pieces, start each piece at the last point of the one before, and join their signatures.
 
 A lead assumes that the two channels rise and fall together. If one mirrors the other, negate it first, or the answer is reversed.
+
+## Storing and restoring
+
+To keep a signature between runs, store its channels, its depth and its terms:
+
+```stet
+import json { Json }
+import local/signatures { Polyline, Signature }
+
+data Stored is Json { channels: Int, depth: Int, terms: List<F64> }
+
+fn main() {
+  stroke = Polyline<F64>.new([[0.1, 0.7], [0.4, -0.2], [1.3, 0.9], [0.6, 0.3]])
+  original = Signature.of(stroke, 12)
+
+  // This text can be kept in a file or a database.
+  text = json.encode(Stored {
+    channels: original.channels(),
+    depth: original.depth(),
+    terms: original.terms(),
+  })
+
+  // In a later run:
+  stored = json.decode<Stored>(text)
+  restored = Signature<F64>.from_terms(stored.channels, stored.depth, stored.terms)
+  Console.print("{restored == original}")  // true
+}
+```
+
+That works at any depth, and no term is altered, even in a float's last bit. So store floats in a form that keeps all of their digits, as `json` does. Store a fraction as its `numerator` and `denominator`, which `Fraction.from_integers` takes back.
+
+Bad channels or a bad depth are refused as they are by `identity`. After that, the wrong number of terms fails with `expected_signature_terms`, which has the right number, and an infinity or a NaN fails with `not_finite`, which has the first one's position from 0.
+
+A signature's terms depend on each other, so most lists of numbers aren't the signature of any path. With fractions, such a list fails with `not_a_signature`, as does a float signature that was rounded and then turned into fractions. Floats can't be checked in that way, so any finite terms are accepted. If they aren't a signature's, as an average of several usually isn't, `reversed` and `without_beginning` won't undo a join, and the logarithm will lose something. A `Scalar` of your own is only checked if it sets `never_rounds = true`.
 
 ## Windows
 
@@ -117,7 +152,7 @@ The last column leaves out paths that retrace themselves. Their terms cancel, so
 
 ## Size and speed
 
-A signature has channels + channels² + … + channels^depth terms, and each point takes time in proportion to that, or to depth² if there's just one channel. With floats, a call on a signature or a logarithm takes memory in proportion to the terms, but the time of `log.exp()` grows faster: with two channels it triples for each level, and at depth 10 it takes about 1 s with four channels and 10 s with five.
+A signature has channels + channels² + … + channels^depth terms, and each point takes time in proportion to that, or to depth² if there's just one channel. With floats, a call on a signature or a logarithm takes memory in proportion to the terms, but the time of `log.exp()` grows faster: with two channels it triples for each level, and at depth 10 it takes about 1 s with four channels and 10 s with five. Restoring floats takes about as long as copying their terms, and restoring fractions about as long as two joins.
 
 The package sets no limit short of what a list can hold, and a signature that doesn't fit in memory stops the program. So check `term_count` and the depth if the sizes come from outside. These times are from bench/main.stet, on one core.
 
@@ -161,6 +196,11 @@ Each proof is about calls that return or fail. That a call doesn't panic, or run
 - A call is refused only for a bad setting or a bad piece, and always for those. A piece that's refused changes nothing.
 - A window's lead is between the two channels that were asked for, and the area that it reports is finite and above `noise`. That it's the right lead is only tested.
 
+**Proved of restoring** (src/signature.stet, src/laws.stet and proved.stet), with floats and fractions:
+- A restored signature has the channels and the depth that were given, and `terms` lists just the terms that were given, to the last bit.
+- Bad sizes, the wrong number of terms, an infinity or a NaN are always refused. Floats are refused for nothing else, and never when they're a signature's own terms. The only other refusal of fractions is `not_a_signature`.
+- With fractions, a path's signature that's restored from its own terms is `==` to the original. That those terms are never refused is only tested.
+
 **Proved of the limit on `log.exp()`** (src/log_signature.stet and proved.stet): with floats, it fails with `too_deep_for_floats` exactly when there are two or more channels and the depth is above 10. With fractions, it never fails that way.
 
 **Proved of fractions and input** (the claims in src/ and signatures.stet):
@@ -178,6 +218,8 @@ Each proof is about calls that return or fail. That a call doesn't panic, or run
 - That signatures, joins, logarithms and distances in floats come close to the exact ones. No law is proved for floats, which round.
 - That a float `log().exp()` comes close wherever it isn't refused, that the refusal comes before the work, and that a `Scalar` of your own has no limit.
 - That a float area is the nearest one to the exact area. It and its sums of products are compared with fractions, from the smallest floats to the largest.
+- That fractions are restored exactly when some path has those terms, by a slow model that checks each pair of words.
+- That a restored signature is `==` to the original with floats or a `Scalar` of your own, or if the original came from a call other than `Signature.of`.
 - That a window's lead is exactly that of its own points, and its float signature is close to theirs, by a slow model that cuts each window out.
 - That other points and the cutting of a recording change no lead, and no bit of a float signature.
 - That the time for windows doesn't grow with the width, nor their memory with the recording.

@@ -1,3 +1,4 @@
+import json { Json }
 import math { tau }
 
 expect term_count(2, 4) == 30 and term_count(10, 5) == 111_110 and term_count(1, 7) == 7
@@ -18,6 +19,23 @@ test "the README's example gives what it says" {
   beginning = Signature.of(Polyline<F64>.new([[0.0, 0.0], [2.0, 0.0]]), 2)
   expect "{whole.without_beginning(beginning).terms()}" == "[0, 3, 0, 0, 0, 4.5]"
   expect path.lead(0, 1)?.leader == 0
+}
+
+data Stored is Json { channels: Int, depth: Int, terms: List<F64> }
+
+test "the README's example of storing gives what it says" {
+  stroke = Polyline<F64>.new([[0.1, 0.7], [0.4, -0.2], [1.3, 0.9], [0.6, 0.3]])
+  original = Signature.of(stroke, 12)
+  text = json.encode(Stored {
+    channels: original.channels(),
+    depth: original.depth(),
+    terms: original.terms(),
+  })
+
+  stored = json.decode<Stored>(text)
+  restored = Signature<F64>.from_terms(stored.channels, stored.depth, stored.terms)
+  expect restored == original
+  expect restored.terms().map(x => x.bits()) == original.terms().map(x => x.bits())
 }
 
 test "the README's example of windows gives what it says" {
