@@ -136,6 +136,8 @@ A piece is any number of whole points, even none, and doesn't repeat the last po
 
 Floats are over a hundred times as fast, but they round. An error is in proportion to the largest terms that went into a result, so `without_beginning` loses digits if the beginning is much larger than the rest. Areas and leads are the exception: they're worked out exactly from the points, and rounded at the end.
 
+Where large terms cancel, the error can be larger than the answer. That happens in the signature of a path that doubles back, and in the logarithm of a straight one. At depth 12, the logarithm of a stroke from (0, 0) to (100, 70) has a term of 4e7 that should be 0. So scale paths to a size of about 1 before you compare them at such depths.
+
 With floats and two or more channels, `log.exp()` fails with `too_deep_for_floats` at any depth above 10, because the rounding in the logarithm would spoil the signature. `log()`, `words()` and `LogSignature.new` work at any depth, since a deep logarithm is still good for comparing. Fractions, one channel and a `Scalar` of your own have no limit, even if yours rounds.
 
 To rebuild a deeper signature, use fractions from the points onward. Turning a float logarithm's terms into fractions keeps their rounding, and gives the same wrong signature without failing.
@@ -163,7 +165,7 @@ The package sets no limit short of what a list can hold, and a signature that do
 | Floats | 10,000 | 10 | 5 | 111,110 | 0.3 s | 2 ms |
 | Fractions | 10,000 | 3 | 4 | 120 | 0.4 s | 0.1 ms |
 
-Windows take time in proportion to the points and the windows, whatever the width. These times are for 2 channels and depth 4, and are about the same if the points are fed one at a time.
+Windows take time in proportion to the points and the windows, whatever the width. Fractions with many different denominators are an exception, since a wider window has longer numbers. These times are for 2 channels and depth 4, and are about the same if the points are fed one at a time.
 
 | Scalars | Points | Width | Stride | Signatures | Leads |
 |-|-:|-:|-:|-:|-:|
@@ -177,26 +179,27 @@ That's the total, and feeds don't share it evenly: for signatures, about one poi
 
 ## What's proved, and what's tested
 
-Each proof is about calls that return or fail. That a call doesn't panic, or run forever, is only tested. The proofs rely on the claims of Stet's `big` and standard libraries.
+The proofs are for floats and fractions, and don't cover a `Scalar` of your own. Each is about calls that return or fail, so none rules out a panic, an endless wait or running out of memory. They rely on the claims of Stet's `big` and standard libraries.
 
-**Proved of signatures with fractions** (src/laws.stet), for any path, any number of channels and any depth whose terms fit in a list. For paths of the same channels and depth, none of these calls fails, and the answers are `==`.
-- Joined paths have the product of their signatures: a word's `term` is the sum, over the ways to cut it in two, of the first piece's term in one path times the second's in the next. Removing a beginning leaves the signature of the rest.
+**Proved of signatures with fractions** (src/laws.stet), for any path, any number of channels and any depth whose terms fit in a list. Each law holds exactly, by `==`. None of these calls fails, as long as the signatures have the same channels and depth.
+- `join` gives the signature of one path followed by the next, and it's the product of their two signatures. That is, to get a word's `term`, cut the word in two in every way, multiply the front's term in the first path by the back's term in the next, and add those up.
+- Removing a beginning leaves the signature of the rest.
 - A path followed by its reverse gives the identity, and `reversed` gives the signature of the points in the opposite order.
 - An extra point along a straight segment changes nothing, and nor does moving the whole path.
 - For a straight segment, `term` gives a word of k letters the product of the movements along them, divided by k!. With the first law, that fixes every term of every path.
 - `squared_distance` is the sum of the squared differences of the terms. It's never negative, and is zero exactly when the signatures are `==`.
 
-**Proved of areas and leads** (proved.stet):
+**Proved of `path.signed_area` and `path.lead`** (proved.stet):
 - With fractions, the signed area is exactly what the shoelace formula gives. A lead is reported exactly when the size of that area is above `noise`, so never when it's zero, and the area's sign picks the leader.
-- With floats, a lead follows what `signed_area` returns in the same way, and fails only if that does or `noise` is negative or not finite. That `signed_area` gives the float nearest to the true area is only tested.
+- With floats, the lead is chosen in the same way from what `signed_area` returns. It fails only if `signed_area` does, or if `noise` is negative or not finite. That `signed_area` gives the float nearest to the true area is only tested, and so is the rule that rounding never invents a lead or swaps the leader.
 
 **Proved of windows** (src/slide.stet, src/sliding_signatures.stet, src/sliding_leads.stet and src/laws.stet), for a whole path and for each feed:
 - Every whole window is given once, in order and with its position, by the feed that completes it.
 - With fractions, each window has exactly the signature of its own points. So no other point, and no way of cutting the recording, can change it.
-- A call is refused only for a bad setting or a bad piece, and always for those. A piece that's refused changes nothing.
-- A window's lead is between the two channels that were asked for, and the area that it reports is finite and above `noise`. That it's the right lead is only tested.
+- A call is refused only for a bad setting or a bad piece, and always for those. A piece that's refused changes nothing. One window can still have `:failed` in place of its lead or float signature. That this happens only when floats overflow is only tested.
+- If a window reports a lead, it's between the two channels that were asked for, and the reported area is finite and above `noise`. The rest is only tested, even with fractions: that this is the window's true area, that the leader is the right one, and that no lead is invented or missed.
 
-**Proved of restoring** (src/signature.stet, src/laws.stet and proved.stet), with floats and fractions:
+**Proved of restoring** (src/signature.stet, src/laws.stet and proved.stet):
 - A restored signature has the channels and the depth that were given, and `terms` lists just the terms that were given, to the last bit.
 - Bad sizes, the wrong number of terms, an infinity or a NaN are always refused. Floats are refused for nothing else, and never when they're a signature's own terms. The only other refusal of fractions is `not_a_signature`.
 - With fractions, a path's signature that's restored from its own terms is `==` to the original. That those terms are never refused is only tested.
@@ -215,14 +218,14 @@ Each proof is about calls that return or fail. That a call doesn't panic, or run
 **Only tested:**
 - Everything about the values of `log` and `exp`. With fractions, a logarithm matches a slow model of its series, and the signature can be rebuilt from it. Generated paths go up to 3 channels and depth 4, and fixed ones go wider and deeper.
 - That the proved terms are the path's iterated integrals, by a slow model that integrates the definition, and that `terms` lists them in order.
-- That signatures, joins, logarithms and distances in floats come close to the exact ones. No law is proved for floats, which round.
-- That a float `log().exp()` comes close wherever it isn't refused, that the refusal comes before the work, and that a `Scalar` of your own has no limit.
+- That signatures, joins, logarithms and distances in floats come close to the exact ones, on small paths. No law is proved for floats, and on a large path rounding can swamp an answer, as "Floats or fractions" shows.
+- That a float `log().exp()` comes close, on the paths that were tried, that a deep one is refused before any work, and that a `Scalar` of your own has no limit.
 - That a float area is the nearest one to the exact area. It and its sums of products are compared with fractions, from the smallest floats to the largest.
 - That fractions are restored exactly when some path has those terms, by a slow model that checks each pair of words.
 - That a restored signature is `==` to the original with floats or a `Scalar` of your own, or if the original came from a call other than `Signature.of`.
 - That a window's lead is exactly that of its own points, and its float signature is close to theirs, by a slow model that cuts each window out.
 - That other points and the cutting of a recording change no lead, and no bit of a float signature.
-- That the time for windows doesn't grow with the width, nor their memory with the recording.
-- That memory is in proportion to the terms, and that no call on one channel's signature takes more than depth².
+- That in floats the time for windows doesn't grow with the width, and the memory kept between feeds doesn't grow with the recording.
+- That a call on a signature or a logarithm takes memory in proportion to the terms, and that no call on one channel's signature takes more than depth².
 - Converting fractions to and from floats, and printing them.
 - Which `Problem` a refusal gives, and the position in it.
