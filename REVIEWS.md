@@ -1,5 +1,33 @@
 # Reviews
 
+## 2027-01-09, second review, at 930b7ba
+
+This looked where the first one, below, didn't. No code has changed since, so its bug and its questions are still open.
+
+### Bug: an exact area or lead takes minutes when the points have many denominators
+
+**Input.** `path.signed_area(0, 1)` or `path.lead(0, 1)`, on 10,000 exact points of a quarter circle. With n = 10,000, point k is (`Fraction(n*n - k*k, n*n + k*k)`, `Fraction(2*k*n, n*n + k*k)`), for k from 0 to n - 1. README.md's tables use that many points for fractions.
+
+**Right answer.** An area of about 0.28535, within a few seconds. Its denominator has 45,196 digits, but a plain shoelace sum in Python's `fractions` gives the very same fraction in 0.9 s.
+
+**What it did.** It gave the right answer after 111 s, for each call. Twice the points take eight times as long: n = 1,000 took 0.1 s, 2,000 took 0.8 s and 4,000 took 6 s. `window_leads` with `width: 9_999` took 114 s for its one window. It isn't just circles: with 10,000 points whose coordinates are ratios of random whole numbers up to a million, `lead` took 71 s, and Python 0.9 s. README.md warns of many denominators only for windows.
+
+### For the owner to decide
+
+1. **On a rising recording, a delayed copy can be named as the leader.** Let channel 0 be a + sin(a), where a = tau * i / 50 for i from 0 to 1,000, and let channel 1 be the same, two points later. `lead(0, 1)` says that channel 1 leads, with an area of 15.7, and so does each of the 20 windows at width 50 and stride 50. With i from 25 to 1,025, channel 0 leads. At width 100 and stride 1, a third of the windows name channel 1. The smallest case is (0, 0), (1, 0), (1, 1), (2, 1), (2, 2) at width 2 and stride 1, whose leaders are 0, 1, 0. The areas are right, so this follows from the rule. But these channels do "rise and fall together", which is all that README.md asks, and running totals have this shape. Without the trend, channel 0 leads. Should README.md say to remove a trend first?
+2. **A long exact signature that's stored as JSON can't be read back in the same way.** Take the circle above with n = 1,000, at depth 3, and store each term's `numerator` and `denominator`, as README.md says. `json.encode` succeeds, and `json.decode` then fails with "must be a whole number". Some denominators have 7,088 digits, and Stet's `big` reads up to 5,000 by default. With n = 300 it works. Nothing is lost, since `Integer.parse_decimal` with a larger limit restores them. Should README.md say so?
+3. **An exact signature's time isn't in proportion to the points, if they have many denominators.** At depth 4, that circle took 18 s with n = 1,000, and 143 s with 2,000. Python took over half as long, so I don't count it as a bug. But README.md says that each point takes time in proportion to the terms, and gives 0.4 s for 10,000 points.
+
+### What I tried
+
+I called the package from separate projects, and saw no answer that breaks a rule.
+- Float areas and wide window leads on 300,000 points matched exact sums in Python to the last bit. They included a signal that decays to zero, nanosecond timestamps, and sums that overflow on the way.
+- Exact signatures came back from their terms and their logarithms, from 2 channels at depth 15 to 300 channels at depth 2, each call in under 5 s.
+- Float `log().exp()` at depth 10, with 2 to 5 channels, was off by at most 1e-3 of the largest term. I tried long scribbles, 1,000 loops, nearly straight strokes and a time channel.
+- Six tasks each copied a half-fed job, and fed it one of two endings, without disturbing each other. Feeding 30 million points took 14 MB.
+- An exact scalar of my own, with its own `running_half_dot`, gave the same windows as fractions for each width up to 29 and stride up to 11.
+- README.md's three examples print what they say after `stet add`, and a program that uses the package passes `stet release`.
+
 ## 2027-01-09, at cb33ea1
 
 ### Bug: a wide window on a whole path can run out of memory for a single answer
