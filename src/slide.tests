@@ -66,6 +66,14 @@ fn bits(windows: [Window<Signature<F64>>]) -> List<(Int, List<u64>)> {
   windows.map(window => (window.start, window.value().terms().map(x => x.bits())))
 }
 
+test "a few wide windows have the same bits whole as fed a point at a time" {
+  points = List.filled_by(1_001, i => [F64((i + 1) / 2) / 7.0, F64(i / 2) / 7.0].list())
+  var sliding = SlidingSignatures<F64>.new(2, 991, 1, 4), fed = List<Window<Signature<F64>>>()
+  for point in points { fed.append(sliding.feed([point])) }
+  expect fed.size == 10
+  expect bits(fed) == bits(window_signatures(Polyline<F64>.new(points), 991, 1, 4))
+}
+
 type PieceSize = Int where 0 <= it <= 7
 type Offer = good | interleaved | uneven | infinite | not_a_number
 
