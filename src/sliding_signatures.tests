@@ -76,6 +76,45 @@ test "a huge width or depth costs nothing while there are no windows" {
   )
 }
 
+type AnyWidth = Int where 1 <= it <= 400
+type AnyStride = Int where 1 <= it <= 12
+type FewWindows = Int where 0 <= it <= 4
+
+// Returns the longest path that has this many windows.
+fn path_with_windows<T: Scalar>(count: Int, width: Int, stride: Int) -> Polyline<T> {
+  samples = List.filled_by(4 * (width + count * stride), i => T.whole(i * i % 11))
+  Polyline<T>.from_samples(samples, 4)
+}
+
+// With 4 channels, a point takes 32 bytes, and a signature of depth 4 takes about 3 KB.
+test "a whole path's windows take memory for just its points and the answers" (
+  count: FewWindows,
+  width: AnyWidth,
+  stride: AnyStride,
+) {
+  path = path_with_windows<F64>(count, width, stride)
+  limits = tasks.Limits { memory: 32_000 + 4 * 32 * path.point_count() + 3 * 3_000 * count }
+  expect tasks.isolated(limits: limits, () => window_signatures(path, width, stride, 4).size)
+    == count
+}
+
+// A test counts steps for CPU time, so these limits are the same on any machine. Windows may work
+// on each step twice.
+test "a few windows take about as long as the path's signature, plus the answers" (
+  count: FewWindows,
+  width: AnyWidth,
+  stride: AnyStride,
+) {
+  path = path_with_windows<F64>(count, width, stride)
+  one_pass = 50us + 13us * path.point_count()
+  for_signature = tasks.Limits { cpu: :total(one_pass) }
+  expect tasks.isolated(limits: for_signature, () => Signature.of(path, 4).depth()) == 4
+
+  limits = tasks.Limits { cpu: :total(one_pass * 2 + 100us * count) }
+  expect tasks.isolated(limits: limits, () => window_signatures(path, width, stride, 4).size)
+    == count
+}
+
 test "a window has the signature of its own points" (
   recording: Recording,
   channels: Channels,
