@@ -18,6 +18,7 @@
 12. In floats, the time for windows goes with the number of points and windows, and not with the width. The memory kept between feeds doesn't grow with the recording, and a width costs nothing until its points arrive.
 13. A signature restored from its own terms equals the original, at any depth, and in floats to the last bit.
 14. Restoring never alters a term.
+15. In floats, the windows of a whole path take memory in proportion to its points and the answers, whatever the width.
 
 ## Other rules
 - A path of one point is allowed, and has the identity as its signature. A path of no points is refused, since it has no number of channels.

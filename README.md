@@ -175,7 +175,7 @@ Windows take time in proportion to the points and the windows, whatever the widt
 | Floats | 200,000 | 50,000 | 100 | 0.02 s | 0.04 s |
 | Fractions | 10,000 | 1,000 | 1 | 1 s | 0.02 s |
 
-That's the total, and feeds don't share it evenly: for signatures, about one point in each width does a whole window's work, and for leads, the point that completes the first window does. Between feeds, a job keeps up to four widths of points, and a signature for each window that's under way. With a `Scalar` of your own, each lead is worked out from all of its window's points.
+That's the total, and feeds don't share it evenly: for signatures, about one point in each width does a whole window's work, and for leads, the point that completes the first window does. Between feeds, a job keeps up to four widths of points, and a signature for each window that's under way. `window_signatures` knows where its path ends, so it keeps none for a window that can't be completed: a few wide windows cost about what the path's signature does, plus the answers. With a `Scalar` of your own, each lead is worked out from all of its window's points.
 
 ## What's proved, and what's tested
 
@@ -226,6 +226,7 @@ The proofs are for floats and fractions, and don't cover a `Scalar` of your own.
 - That a window's lead is exactly that of its own points, and its float signature is close to theirs, by a slow model that cuts each window out.
 - That other points and the cutting of a recording change no lead, and no bit of a float signature.
 - That in floats the time for windows doesn't grow with the width, and the memory kept between feeds doesn't grow with the recording.
+- That in floats a whole path's windows take memory in proportion to its points and the answers, and that a few take about as long as its signature.
 - That a call on a signature or a logarithm takes memory in proportion to the terms, and that no call on one channel's signature takes more than depth².
 - Converting fractions to and from floats, and printing them.
 - Which `Problem` a refusal gives, and the position in it.

@@ -5,7 +5,8 @@ import ./fraction { Fraction }
 import ./rational { Rational }
 
 pub trait Scalar: Owned + Copy + Equal {
-  // True only of F64, for which `LogSignature.exp` limits the depth. Other scalars leave it out.
+  // True only of F64, for which `LogSignature.exp` limits the depth, and whose numbers never get
+  // longer. Other scalars leave it out.
   const is_float: Bool = false
 
   // Set this if the arithmetic is exact and `==` compares values. Then `Signature.from_terms`

@@ -37,7 +37,7 @@ pub fn Signature.of(path: Polyline<T>, depth: Int) -> Signature<T> fails Problem
   }
 
   var tensor = Tensor<T>.one(path.channels, depth)
-  tensor.prepend_path(path.samples)
+  tensor.prepend_path(path.samples, proof_only([]))
   checked(tensor)
 }
 

@@ -74,6 +74,15 @@ test "a few wide windows have the same bits whole as fed a point at a time" {
   expect bits(fed) == bits(window_signatures(Polyline<F64>.new(points), 991, 1, 4))
 }
 
+// Unlike a float, this scalar has its long strides joined, and not taken a step at a time.
+test "a caller's scalar that rounds gives the same signatures whole as fed" {
+  (width, stride, count) = (each(7, 23), each(1..=6), each(24, 30, 60))
+  points = List.filled_by(count, i => [model.own(F64(i).sin()), model.own(F64(i * i).cos())].list())
+  var sliding = SlidingSignatures<OwnScalar>.new(2, width, stride, 3)
+  expect sliding.feed(points)
+    == window_signatures(Polyline<OwnScalar>.new(points), width, stride, 3)
+}
+
 type PieceSize = Int where 0 <= it <= 7
 type Offer = good | interleaved | uneven | infinite | not_a_number
 

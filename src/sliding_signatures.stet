@@ -7,7 +7,8 @@
 // makes a new cut.
 //
 // So each step is worked on at most twice, and an answer comes from its window's own steps alone.
-// The cuts depend only on the width and the stride.
+// The cuts depend only on the width and the stride. A whole path keeps no beginning for a window
+// that would run past its end, which changes none of the arithmetic for the others.
 
 part proofs/sliding_signatures
 
@@ -34,6 +35,7 @@ pub fn window_signatures<T: Scalar>(
   }
 
   var sliding = SlidingSignatures<T>.new(path.channels, width, stride, depth)
+  sliding.most_points = path.point_count()
   sliding.feed_samples(path.samples)
 }
 
@@ -74,7 +76,13 @@ pub spec fn spans<T: Scalar>(
 }
 
 // Gives the signatures of a recording that's still arriving.
-pub type SlidingSignatures<T: Scalar> { slide: Slide<T>, depth: Int, parts: Parts<T> }
+pub type SlidingSignatures<T: Scalar> {
+  slide: Slide<T>,
+  depth: Int,
+  parts: Parts<T>,
+  // How long the recording can get, which is only known for a whole path.
+  most_points: Int = Int.max_value(),
+}
   claim is_possible(@slide.channels, @depth)
   claim @parts.are_ready(@slide, @depth, @slide.window_count() * @slide.stride)
 
@@ -148,7 +156,11 @@ pub fn SlidingSignatures.feed_samples(edit self, samples: [T]) -> List<Window<Si
     point = samples[at * channels..(at + 1) * channels]
     proof spans_stay(@slide, @depth, point)
     start = @slide.push(point) else continue
-    windows.push(Window { start, answer: answer_for(@parts.next(@slide, @depth, start)) })
+    points_left = @most_points - @slide.point_count
+    windows.push(Window {
+      start,
+      answer: answer_for(@parts.next(@slide, @depth, start, points_left)),
+    })
   }
 
   windows
@@ -165,15 +177,17 @@ spec fn SlidingSignatures.gives(self, windows: [Window<Signature<T>>], skipped: 
   }
 }
 
-// Returns the tensor of the window at `start`, which has just ended.
-fn Parts.next(edit self, slide: Slide<T>, depth: Int, start: Int) -> Tensor<T> fails Problem {
+// Returns the tensor of the window at `start`, which has just ended. At most `points_left` more
+// points will arrive.
+fn Parts.next(edit self, slide: Slide<T>, depth: Int, start: Int, points_left: Int) -> Tensor<T>
+    fails Problem {
   proved require slide.has_just_ended(start), is_possible(slide.channels, depth)
   proved require @are_ready(slide, depth, start)
 
   claim succeeds and is_between(result, slide, depth, start, start + slide.width)
   claim @are_ready(slide, depth, start + slide.stride)
 
-  beginning = @beginnings.pop() else return @cut_after(slide, depth, start)
+  beginning = @beginnings.pop() else return @cut_after(slide, depth, start, points_left)
   end = start + slide.width
   var ending = between(slide, depth, end - slide.stride, end)
   if @ending is some(earlier) {
@@ -188,30 +202,80 @@ fn Parts.next(edit self, slide: Slide<T>, depth: Int, start: Int) -> Tensor<T> f
 }
 
 // Makes a cut at the end of the window at `start`, and returns that window's tensor.
-fn Parts.cut_after(edit self, slide: Slide<T>, depth: Int, start: Int) -> Tensor<T> fails Problem {
+fn Parts.cut_after(
+  edit self,
+  slide: Slide<T>,
+  depth: Int,
+  start: Int,
+  points_left: Int,
+) -> Tensor<T> fails Problem {
+  require points_left >= 0
   proved require slide.has_just_ended(start), is_possible(slide.channels, depth)
 
   claim succeeds and is_between(result, slide, depth, start, start + slide.width)
   claim @are_ready(slide, depth, start + slide.stride)
 
   (stride, end) = (slide.stride, start + slide.width)
-  later_windows = (slide.width - 1) / stride
+  under_way = (slide.width - 1) / stride
+  newest_start = start + under_way * stride
+  var beginning = between(slide, depth, newest_start, end)
+
+  // Windows that can't be completed are passed over.
+  later_windows = min(under_way, points_left / stride)
   last_start = start + later_windows * stride
-  var beginnings = List<Tensor<T>>(), beginning = between(slide, depth, last_start, end)
+  if later_windows < under_way {
+    reach_back(edit beginning, slide, depth, newest_start, under_way - later_windows)
+  }
+
+  var beginnings = List<Tensor<T>>()
   for done in 0..later_windows {
     invariant beginnings.size == done and are_beginnings(beginnings, slide, depth, last_start, end)
 
     // Each beginning reaches back one stride farther than the one before.
     invariant is_between(beginning, slide, depth, last_start - done * stride, end)
 
-    from = last_start - done * stride
-    earlier = between(slide, depth, from - stride, from)
-    proof spans_join(earlier, beginning, slide, depth, from - stride, from, end)
-    beginnings.push(replace(edit beginning, earlier.times(beginning)))
+    beginnings.push(beginning)
+    reach_back(edit beginning, slide, depth, last_start - done * stride, 1)
   }
 
   self = Parts { beginnings, cut: proof_only(end), last_start: proof_only(last_start) }
   beginning
+}
+
+// Takes a tensor that runs from point `from` to the latest point, and starts it some strides
+// sooner.
+fn reach_back<T: Scalar>(
+  edit beginning: Tensor<T>,
+  slide: Slide<T>,
+  depth: Int,
+  from: Int,
+  strides: Int,
+) fails Problem {
+  spec end = slide.point_count - 1
+
+  proved require is_possible(slide.channels, depth), is_between(beginning, slide, depth, from, end)
+  proved require strides >= 0, from - strides * slide.stride >= max(end - slide.width, 0)
+
+  claim succeeds and is_between(beginning, slide, depth, from - strides * slide.stride, end)
+
+  // A join costs about as much as `depth` steps. It pays for a longer stride if numbers can grow,
+  // since that stride's own steps are then worked on while their numbers are short.
+  stride = slide.stride
+  if T.is_float or stride <= depth {
+    first = from - strides * stride
+    proof steps_join(slide, first, from, end)
+    beginning.prepend_path(slide.samples(first, from), proof_only(steps_in(slide, from, end)))
+    return
+  }
+
+  for done in 0..strides {
+    invariant is_between(beginning, slide, depth, from - done * stride, end)
+
+    last = from - done * stride
+    earlier = between(slide, depth, last - stride, last)
+    proof spans_join(earlier, beginning, slide, depth, last - stride, last, end)
+    beginning = earlier.times(beginning)
+  }
 }
 
 fn between<T: Scalar>(slide: Slide<T>, depth: Int, first: Int, last: Int) -> Tensor<T>
@@ -222,7 +286,7 @@ fn between<T: Scalar>(slide: Slide<T>, depth: Int, first: Int, last: Int) -> Ten
   claim if succeeds { is_between(result, slide, depth, first, last) }
 
   var tensor = Tensor<T>.one(slide.channels, depth)
-  tensor.prepend_path(slide.samples(first, last))
+  tensor.prepend_path(slide.samples(first, last), proof_only([]))
   tensor
 }
 

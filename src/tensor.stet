@@ -338,10 +338,12 @@ fn mirrored(position: Int, length: Int, channels: Int) -> Int {
 //
 // A step v has the signature exp(v), so by Horner's rule level k of the product exp(v) S is
 // S[k] + v (S[k - 1] + v/2 (S[k - 2] + … + v/k S[0])).
-pub simd fn Tensor.prepend_path(edit self, samples: [T]) {
-  spec steps = steps_between(points_in(samples, old @channels))
+//
+// Prepending a path in pieces does just the same arithmetic as prepending it whole.
+pub simd fn Tensor.prepend_path(edit self, samples: [T], later: ProofOnly<List<Step>>) {
+  spec steps = steps_between(points_in(samples, old @channels)) + later
 
-  proved require samples.size >= @channels, @is_signature_of([])
+  proved require samples.size >= @channels, @is_signature_of(later)
 
   claim @has_shape_of(old self) and @is_signature_of(steps)
 
