@@ -74,6 +74,36 @@ test "equal values are ==, however they were reached" (a: Int, b: Nonzero, c: In
   expect x.mul(x.add(y)) == x.mul(x).add(y.mul(x))
 }
 
+type Operation = add | sub | mul | div_int | is_less
+
+fn apply(operation: Operation, x: Fraction, y: Fraction, divisor: Nonzero) -> Fraction {
+  match operation {
+    :add => x.add(y)
+    :sub => x.sub(y)
+    :mul => x.mul(y)
+    :div_int => x.div_int(divisor)
+    :is_less => if x.is_less(y) { x } else { y }
+  }
+}
+
+// A running total is long, and what's added to it is short. If one such step took the square of the
+// length, a sum would take the cube. A test counts steps for CPU time, so this limit is the same on
+// any machine.
+test "a long fraction meets a short one in time that goes with its length" (
+  operation: Operation,
+  numerator: Int,
+  denominator: Nonzero,
+  is_long_first: Bool,
+) {
+  power = each(2_000, 8_000)
+  long = Fraction.from_integers(Integer.from_int(77).pow(power), Integer.from_int(60).pow(power))
+    else panic("a power of 60 isn't zero")
+  short = Fraction(numerator, denominator)
+  (x, y) = if is_long_first { (long, short) } else { (short, long) }
+  limits = tasks.Limits { cpu: :total(1us * (power / 10)) }
+  expect tasks.isolated(limits: limits, () => apply(operation, x, y, denominator)) succeeds
+}
+
 expect Fraction.from_float(-0.375) == Fraction(-3, 8)
 expect Fraction.from_float(0.1) == Fraction(3602879701896397, 1 << 55)
 
