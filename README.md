@@ -154,9 +154,11 @@ The last column leaves out paths that retrace themselves. Their terms cancel, so
 
 ## Size and speed
 
-A signature has channels + channels² + … + channels^depth terms, and each point takes time in proportion to that, or to depth² if there's just one channel. With floats, a call on a signature or a logarithm takes memory in proportion to the terms, but the time of `log.exp()` grows faster: with two channels it triples for each level, and at depth 10 it takes about 1 s with four channels and 10 s with five. Restoring floats takes about as long as copying their terms, and restoring fractions about as long as two joins.
+A signature has channels + channels² + … + channels^depth terms. With floats, each point takes time in proportion to that, or to depth² if there's just one channel. A call on a float signature or logarithm takes memory in proportion to the terms, but the time of `log.exp()` grows faster: with two channels it triples for each level, and at depth 10 it takes about 1 s with four channels and 10 s with five. Restoring floats takes about as long as copying their terms, and restoring fractions about as long as two joins.
 
-The package sets no limit short of what a list can hold, and a signature that doesn't fit in memory stops the program. So check `term_count` and the depth if the sizes come from outside. These times are from bench/main.stet, on one core.
+Fractions also cost more as their numbers get longer. If the points share a few denominators, as decimals do, the numbers stay short, and each point costs about the same. If they have many, the numbers grow with each point, and twice the points can make a signature take eight times as long, and an area or a lead four times. On a circle whose points each have their own denominator, a signature of depth 4 takes 1 s for 500 points and 7 s for 1,000, and an area takes 0.5 s for 10,000.
+
+The package sets no limit short of what a list can hold, and a signature that doesn't fit in memory stops the program. So check `term_count` and the depth if the sizes come from outside. These times are from bench/main.stet, on one core, and its fractions are whole numbers.
 
 | Scalars | Points | Channels | Depth | Terms | Signature | Logarithm |
 |-|-:|-:|-:|-:|-:|-:|
@@ -228,5 +230,6 @@ The proofs are for floats and fractions, and don't cover a `Scalar` of your own.
 - That in floats the time for windows doesn't grow with the width, and the memory kept between feeds doesn't grow with the recording.
 - That in floats a whole path's windows take memory in proportion to its points and the answers, and that a few take about as long as its signature.
 - That a call on a signature or a logarithm takes memory in proportion to the terms, and that no call on one channel's signature takes more than depth².
+- That arithmetic between a long fraction and a short one takes time in proportion to the length, so that an exact area of 10,000 points with many denominators takes under 10 s.
 - Converting fractions to and from floats, and printing them.
 - Which `Problem` a refusal gives, and the position in it.

@@ -2,6 +2,8 @@
 //
 // The claims compare fractions by cross-multiplying, since a/b = c/d means that a*d = c*b.
 
+part proofs/fraction
+
 import big { Integer }
 import ./divisor { gcd, greatest_common }
 import ./rational { Rational }
@@ -69,6 +71,7 @@ pub fn Fraction.add(self, other: Fraction) -> Fraction {
   )
   claim result.value() == @value().plus(other.value())
 
+  if @is_long() or other.is_long() { return long_sum(self, other) }
   numerator = @numerator.mul(other.denominator).add(other.numerator.mul(@denominator))
   reduced(numerator, @denominator.mul(other.denominator))
 }
@@ -96,6 +99,7 @@ pub fn Fraction.mul(self, other: Fraction) -> Fraction {
   claim result.is_ratio(@top() * other.top(), @bottom() * other.bottom())
   claim result.value() == @value().times(other.value())
 
+  if @is_long() or other.is_long() { return long_product(self, other) }
   reduced(@numerator.mul(other.numerator), @denominator.mul(other.denominator))
 }
 
@@ -103,8 +107,11 @@ pub fn Fraction.div_int(self, divisor: Int) -> Fraction {
   require divisor != 0
 
   claim result.is_ratio(@top(), @bottom() * divisor)
-  claim result.value() == @value().over(divisor)
+  claim result.value() == @value().over(divisor) by {
+    rational.is_made_from(result.value(), @top(), @bottom() * divisor)
+  }
 
+  if @is_long() { return long_product(self, Fraction(1, divisor)) }
   reduced(@numerator, @denominator.mul_int(divisor))
 }
 
@@ -147,12 +154,54 @@ pub Fraction is Shown {
   }
 }
 
-fn reduced(numerator: Integer, denominator: Integer) -> Fraction {
+// Reducing a result takes the square of its length, even if one operand was short, as in a running
+// total. So for a long fraction, the factors that could cancel are looked for in the operands,
+// which are each in lowest terms already. For short ones, that extra work costs more than it saves.
+fn Fraction.is_long(self) -> Bool { @denominator.magnitude.limbs.size > 4 }
+
+// Over the least common denominator, only a factor that both denominators have can cancel.
+fn long_sum(x: Fraction, y: Fraction) -> Fraction {
+  claim result.is_ratio(x.top() * y.bottom() + y.top() * x.bottom(), x.bottom() * y.bottom())
+  claim result.value() == x.value().plus(y.value()) by {
+    rational.is_made_from(
+      result.value(),
+      x.top() * y.bottom() + y.top() * x.bottom(),
+      x.bottom() * y.bottom(),
+    )
+  }
+
+  shared = greatest_common(x.denominator.magnitude, y.denominator.magnitude).to_integer()
+  (x_only, y_only) = (quotient(x.denominator, shared), quotient(y.denominator, shared))
+  over_shared = reduced(x.numerator.mul(y_only).add(y.numerator.mul(x_only)), shared)
+  proof sum_is_reduced(x, y, x_only.value(), y_only.value(), over_shared)
+  Fraction {
+    numerator: over_shared.numerator,
+    denominator: over_shared.denominator.mul(x_only).mul(y_only),
+  }
+}
+
+// Each numerator can only cancel against the other's denominator.
+fn long_product(x: Fraction, y: Fraction) -> Fraction {
+  claim result.is_ratio(x.top() * y.top(), x.bottom() * y.bottom())
+  claim result.value() == x.value().times(y.value()) by {
+    rational.is_made_from(result.value(), x.top() * y.top(), x.bottom() * y.bottom())
+  }
+
+  left = reduced(copy x.numerator, copy y.denominator)
+  right = reduced(copy y.numerator, copy x.denominator)
+  proof product_is_reduced(x, y, left, right)
+  Fraction {
+    numerator: left.numerator.mul(right.numerator),
+    denominator: left.denominator.mul(right.denominator),
+  }
+}
+
+fn reduced(take numerator: Integer, take denominator: Integer) -> Fraction {
   proved require denominator.value() != 0
 
-  claim result.is_ratio(numerator.value(), denominator.value())
-  claim result.value() == Rational(numerator.value(), denominator.value()) by {
-    rational.is_made_from(result.value(), numerator.value(), denominator.value())
+  claim result.is_ratio((old numerator).value(), (old denominator).value())
+  claim result.value() == Rational((old numerator).value(), (old denominator).value()) by {
+    rational.is_made_from(result.value(), (old numerator).value(), (old denominator).value())
   }
 
   // The common factor has the denominator's sign, so dividing by it leaves that above zero.

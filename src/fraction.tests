@@ -74,6 +74,33 @@ test "equal values are ==, however they were reached" (a: Int, b: Nonzero, c: In
   expect x.mul(x.add(y)) == x.mul(x).add(y.mul(x))
 }
 
+type Factors = List<u8> where it.size <= 6
+
+// Multiplies powers of small numbers, so that two results often have many factors in common.
+fn long_number(factors: [u8]) -> Integer {
+  var product = Integer.from_int(1)
+  for factor in factors {
+    product = product.mul(Integer.from_int(Int(factor) + 1).pow(40))
+  }
+
+  product
+}
+
+test "long fractions follow the textbook formulas" (
+  factors: [Factors; 4],
+  n: Int,
+  divisor: Nonzero,
+) {
+  (a, b) = (long_number(factors[0]).mul_int(n), long_number(factors[1]))
+  (c, d) = (long_number(factors[2]), long_number(factors[3]))
+  x = Fraction.from_integers(a, b) else panic("no factor is zero")
+  y = Fraction.from_integers(c, d) else panic("no factor is zero")
+  expect x.add(y) == Fraction.from_integers(a.mul(d).add(c.mul(b)), b.mul(d))
+  expect x.mul(y) == Fraction.from_integers(a.mul(c), b.mul(d))
+  expect x.div_int(divisor) == Fraction.from_integers(a, b.mul_int(divisor))
+  expect x.add(y).sub(y) == x and y.sub(y) == Fraction(0)
+}
+
 type Operation = add | sub | mul | div_int | is_less
 
 fn apply(operation: Operation, x: Fraction, y: Fraction, divisor: Nonzero) -> Fraction {

@@ -115,6 +115,13 @@ test "a few windows take about as long as the path's signature, plus the answers
     == count
 }
 
+// Taking each step on the long numbers, as the path's own signature does, would go over this limit.
+test "long strides keep fractions with many denominators short" {
+  points = List.filled_by(201, i => [Fraction(1, 1_000 + i), Fraction(1, 2_000 + i)].list())
+  limits = tasks.Limits { cpu: :total(22ms) }
+  expect tasks.isolated(limits: limits, () => windows_of(points, 200, 20, 3).size) == 1
+}
+
 test "a window has the signature of its own points" (
   recording: Recording,
   channels: Channels,

@@ -89,6 +89,44 @@ pub proof fn factor_comes_out(a: Int, b: Int, factor: Int) {
   factor_is_smaller(gcd(a, b) * factor, s * scaled_p + t * scaled_q, gcd(a * factor, b * factor))
 }
 
+// Numbers have no common factor if a sum of their multiples is 1.
+proof fn makes_one(a: Int, b: Int, s: Int, t: Int) {
+  require s * a + t * b == 1
+
+  claim gcd(a, b) == 1
+
+  (p, q) = cofactors(a, b)
+  factor_is_smaller(1, s * p + t * q, gcd(a, b))
+}
+
+// If two numbers have no common factor, nor do any factors of theirs.
+pub proof fn factors_stay_coprime(a: Int, m: Int, b: Int, n: Int) {
+  require gcd(a * m, b * n) == 1
+
+  claim gcd(a, b) == 1 and gcd(b, a) == 1
+
+  (s, t) = bezout(a * m, b * n)
+  makes_one(a, b, s * m, t * n)
+  makes_one(b, a, t * n, s * m)
+}
+
+pub proof fn product_stays_coprime(a: Int, b: Int, c: Int) {
+  require gcd(a, b) == 1, gcd(a, c) == 1
+
+  claim gcd(a, b * c) == 1 and gcd(b * c, a) == 1
+
+  (s, t) = bezout(a, b)
+  (u, v) = bezout(a, c)
+  makes_one(a, b * c, s + t * b * u, t * v)
+  makes_one(b * c, a, t * v, s + t * b * u)
+}
+
+pub proof fn multiples_are_ignored(a: Int, b: Int, n: Int) {
+  claim gcd(a + n * b, b) == gcd(a, b)
+
+  steps_keep_divisor(a, b, 1, n, 0, 1)
+}
+
 proof fn twos_are_ignored(odd: Int, n: Int, twos: Int) {
   require odd > 0, odd % 2 == 1, twos >= 0
 
