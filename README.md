@@ -52,7 +52,45 @@ Channels are counted from 0. A *word* is a list of channels, and a signature has
 
 Bad input fails with a `Problem` that says what's wrong. For one signature of a recording that comes in pieces, start each piece at the last point of the one before, and join their signatures.
 
-A lead assumes that the two channels rise and fall together. If one mirrors the other, negate it first, or the answer is reversed.
+## Leads
+
+The sign of the signed area picks the leader, and nothing else does. That names the channel that moves first if the two rise and fall together, about a steady level. Otherwise it can name the wrong one, with no warning, for a whole path or for a window:
+- If one channel mirrors the other, the answer is reversed. Negate one first.
+- If the channels climb or sink as they wave, as running totals do, the trend adds an area of its own, and even an exact delayed copy can be named as the leader. Take the trend out first:
+
+```stet
+import math { tau }
+import local/signatures { Polyline }
+
+fn climbing_wave(i: Int) -> F64 {
+  angle = tau * F64(i) / 50.0
+  angle + angle.sin()
+}
+
+// Takes an even share of each channel's total movement out of each step.
+fn without_trend(points: [List<F64>]) -> List<List<F64>> {
+  (first, last) = (points[0], points[points.size - 1])
+  List.filled_by(points.size, i => {
+    share = F64(i) / F64(max(points.size - 1, 1))
+    List.filled_by(first.size, c => points[i][c] - share * (last[c] - first[c]))
+  })
+}
+
+fn print_lead(points: [List<F64>]) {
+  if Polyline<F64>.new(points).lead(0, 1) is some(lead) {
+    Console.print("channel {lead.leader} leads, with {lead.area.to_fixed(2)}")
+  }
+}
+
+fn main() {
+  // Channel 1 is a copy of channel 0, two points later.
+  points = List.filled_by(1_001, i => [climbing_wave(i), climbing_wave(i - 2)].list())
+  print_lead(points)  // channel 1 leads, with 15.67
+  print_lead(without_trend(points))  // channel 0 leads, with 15.58
+}
+```
+
+That also puts channel 0 ahead in each window of width 100, where a third of them had named channel 1. It only removes a steady trend, so one that bends or changes pace can still mislead.
 
 ## Storing and restoring
 

@@ -21,6 +21,48 @@ test "the README's example gives what it says" {
   expect path.lead(0, 1)?.leader == 0
 }
 
+fn climbing_wave(i: Int) -> F64 {
+  angle = tau * F64(i) / 50.0
+  angle + angle.sin()
+}
+
+fn without_trend(points: [List<F64>]) -> List<List<F64>> {
+  (first, last) = (points[0], points[points.size - 1])
+  List.filled_by(points.size, i => {
+    share = F64(i) / F64(max(points.size - 1, 1))
+    List.filled_by(first.size, c => points[i][c] - share * (last[c] - first[c]))
+  })
+}
+
+// Returns how many windows of width 100 each of the two channels leads.
+fn windows_led(path: Polyline<F64>) -> (Int, Int) {
+  leaders = window_leads(path, 100, 1, 0, 1).filter_map(window => window.value()?.leader)
+  (leaders.count(leader => leader == 0), leaders.count(leader => leader == 1))
+}
+
+test "the README's example of a trend gives what it says" {
+  points = List.filled_by(1_001, i => [climbing_wave(i), climbing_wave(i - 2)].list())
+  climbing = Polyline<F64>.new(points)
+  expect climbing.lead(0, 1)?.leader == 1 and climbing.lead(0, 1)?.area.to_fixed(2) == "15.67"
+  expect windows_led(climbing) == (594, 307)
+
+  level = Polyline<F64>.new(without_trend(points))
+  expect level.lead(0, 1)?.leader == 0 and level.lead(0, 1)?.area.to_fixed(2) == "15.58"
+  expect windows_led(level) == (901, 0)
+}
+
+type Phase = Int where 0 <= it < 50
+type Delay = Int where 1 <= it <= 12
+
+test "without its trend, a wave leads its delayed copy" (phase: Phase, delay: Delay, slope: i8) {
+  points = List.filled_by(201, i => {
+    [i + phase, i + phase - delay].list().map(at => climbing_wave(at) + F64(slope) * F64(at))
+  })
+
+  level = Polyline<F64>.new(without_trend(points))
+  expect level.lead(0, 1)?.leader == 0 and windows_led(level) == (101, 0)
+}
+
 data Stored is Json { channels: Int, depth: Int, terms: List<F64> }
 
 test "the README's example of storing gives what it says" {

@@ -113,7 +113,9 @@ pub data Lead<T: Scalar> { leader: Int, follower: Int, area: T }
 // Says which of two channels tends to lead the other, or returns none if their signed area is zero.
 // Noise nearly always leaves some area, so set `noise` to ignore any that's no larger than that.
 //
-// This assumes that the channels rise and fall together. If one mirrors the other, negate it first.
+// This assumes that the channels rise and fall together, about a steady level. If one mirrors the
+// other, negate it first. If they have a trend, as running totals do, take it out first, or a
+// delayed copy can be named as the leader. README.md shows how.
 pub fn Polyline.lead(self, a: Int, b: Int, noise: T = T.whole(0)) -> Lead<T>? fails Problem {
   claim if succeeds {
     noise.is_real()
