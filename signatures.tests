@@ -1,3 +1,4 @@
+import big { Integer }
 import json { Json }
 import math { tau }
 
@@ -78,6 +79,35 @@ test "the README's example of storing gives what it says" {
   restored = Signature<F64>.from_terms(stored.channels, stored.depth, stored.terms)
   expect restored == original
   expect restored.terms().map(x => x.bits()) == original.terms().map(x => x.bits())
+}
+
+data StoredExactly is Json { channels: Int, depth: Int, terms: List<(Integer, Integer)> }
+
+fn store(signature: Signature<Fraction>) -> Text {
+  json.encode(StoredExactly {
+    channels: signature.channels(),
+    depth: signature.depth(),
+    terms: signature.terms().map(term => (term.numerator, term.denominator)),
+  })
+}
+
+fn restore(text: Str) -> Signature<Fraction> {
+  stored = json.decode<StoredExactly>(text)
+  terms =
+    stored.terms.map(((top, bottom)) => Fraction.from_integers(top, bottom) else panic("zero"))
+  Signature<Fraction>.from_terms(stored.channels, stored.depth, terms)
+}
+
+test "a long exact signature comes back when it's stored as the README says" {
+  set_time_limit(120s)
+  n = 1_000
+  circle = Polyline<Fraction>.new(List.filled_by(n, k => {
+    [Fraction(n * n - k * k, n * n + k * k), Fraction(2 * k * n, n * n + k * k)].list()
+  }))
+
+  original = Signature.of(circle, 3)
+  expect original.terms().map(term => term.denominator.decimal().size).max() == 7_088
+  expect restore(store(original)) == original
 }
 
 test "the README's example of windows gives what it says" {
