@@ -110,6 +110,20 @@ test "a long exact signature comes back when it's stored as the README says" {
   expect restore(store(original)) == original
 }
 
+type Digits = Int where 0 <= it <= 12_000
+
+test "an exact signature comes back whatever the length of its numbers" (
+  factor: Int,
+  top_digits: Digits,
+  bottom_digits: Digits,
+) {
+  top = Integer.from_int(10).pow(top_digits).add_int(1).mul_int(factor)
+  long =
+    Fraction.from_integers(top, Integer.from_int(10).pow(bottom_digits)) else panic("it's above 0")
+  original = Signature.of(Polyline<Fraction>.from_samples([Fraction(0), long], 1), 1)
+  expect restore(store(original)) == original
+}
+
 test "the README's example of windows gives what it says" {
   points = List.filled_by(401, i => {
     (angle, delay) = (tau * F64(i) / 50.0, if i < 200 { 0.3 } else { -0.3 })
