@@ -120,7 +120,52 @@ fn main() {
 }
 ```
 
-That works at any depth, and no term is altered, even in a float's last bit. So store floats in a form that keeps all of their digits, as `json` does. Store a fraction as its `numerator` and `denominator`, which `Fraction.from_integers` takes back.
+That works at any depth, and no term is altered, even in a float's last bit. So store floats in a form that keeps all of their digits, as `json` does.
+
+A fraction's `numerator` and `denominator` can have thousands of digits, since they grow with the depth and with the number of different denominators in the path. Store them as text:
+
+```stet
+import big { Integer }
+import json { Json }
+import local/signatures { Fraction, Polyline, Signature }
+
+data StoredExactly is Json { channels: Int, depth: Int, terms: List<(Text, Text)> }
+type NotAFraction {}
+
+fn store(signature: Signature<Fraction>) -> Text {
+  json.encode(StoredExactly {
+    channels: signature.channels(),
+    depth: signature.depth(),
+    terms: signature.terms().map(term => (term.numerator.decimal(), term.denominator.decimal())),
+  })
+}
+
+// This allows as many digits as there are. For text from outside, pass a limit of your own.
+fn parse_fraction(numerator: Str, denominator: Str) -> Fraction? {
+  top = try Integer.parse_decimal(numerator, max_digits: numerator.size)
+  bottom = try Integer.parse_decimal(denominator, max_digits: denominator.size)
+  Fraction.from_integers(top, bottom)
+}
+
+fn restore(text: Str) -> Signature<Fraction> {
+  stored = json.decode<StoredExactly>(text)
+  terms = stored.terms.map(((top, bottom)) => parse_fraction(top, bottom) else fail NotAFraction {})
+  Signature<Fraction>.from_terms(stored.channels, stored.depth, terms)
+}
+
+fn main() {
+  // Exact points on a quarter circle. One denominator of their signature has 7,088 digits.
+  n = 1_000
+  circle = Polyline<Fraction>.new(List.filled_by(n, k => {
+    [Fraction(n * n - k * k, n * n + k * k), Fraction(2 * k * n, n * n + k * k)].list()
+  }))
+
+  original = Signature.of(circle, 3)
+  Console.print("{restore(store(original)) == original}")  // true
+}
+```
+
+This package doesn't limit a number's length, but Stet's `big` reads only 5,000 digits unless you pass `max_digits`. So don't store the parts as `Integer` fields: JSON writes longer ones, and then refuses to read them, with "must be a whole number". As text, they're limited only by the `max_digits` that you pass, by memory, and by the 1 GiB that `json` reads at once. The time to restore a number grows with up to the square of its length.
 
 Bad channels or a bad depth are refused as they are by `identity`. After that, the wrong number of terms fails with `expected_signature_terms`, which has the right number, and an infinity or a NaN fails with `not_finite`, which has the first one's position from 0.
 
@@ -263,6 +308,7 @@ The proofs are for floats and fractions, and don't cover a `Scalar` of your own.
 - That a float area is the nearest one to the exact area. It and its sums of products are compared with fractions, from the smallest floats to the largest.
 - That fractions are restored exactly when some path has those terms, by a slow model that checks each pair of words.
 - That a restored signature is `==` to the original with floats or a `Scalar` of your own, or if the original came from a call other than `Signature.of`.
+- That floats and long fractions come back from JSON, when they're stored as "Storing and restoring" shows.
 - That a window's lead is exactly that of its own points, and its float signature is close to theirs, by a slow model that cuts each window out.
 - That other points and the cutting of a recording change no lead, and no bit of a float signature.
 - That in floats the time for windows doesn't grow with the width, and the memory kept between feeds doesn't grow with the recording.

@@ -81,20 +81,27 @@ test "the README's example of storing gives what it says" {
   expect restored.terms().map(x => x.bits()) == original.terms().map(x => x.bits())
 }
 
-data StoredExactly is Json { channels: Int, depth: Int, terms: List<(Integer, Integer)> }
+data StoredExactly is Json { channels: Int, depth: Int, terms: List<(Text, Text)> }
+type NotAFraction {}
 
 fn store(signature: Signature<Fraction>) -> Text {
   json.encode(StoredExactly {
     channels: signature.channels(),
     depth: signature.depth(),
-    terms: signature.terms().map(term => (term.numerator, term.denominator)),
+    terms: signature.terms().map(term => (term.numerator.decimal(), term.denominator.decimal())),
   })
+}
+
+// This allows as many digits as there are. For text from outside, pass a limit of your own.
+fn parse_fraction(numerator: Str, denominator: Str) -> Fraction? {
+  top = try Integer.parse_decimal(numerator, max_digits: numerator.size)
+  bottom = try Integer.parse_decimal(denominator, max_digits: denominator.size)
+  Fraction.from_integers(top, bottom)
 }
 
 fn restore(text: Str) -> Signature<Fraction> {
   stored = json.decode<StoredExactly>(text)
-  terms =
-    stored.terms.map(((top, bottom)) => Fraction.from_integers(top, bottom) else panic("zero"))
+  terms = stored.terms.map(((top, bottom)) => parse_fraction(top, bottom) else fail NotAFraction {})
   Signature<Fraction>.from_terms(stored.channels, stored.depth, terms)
 }
 
