@@ -163,3 +163,35 @@ test "feeding a point at a time is no slower with a wide window" {
   limits = tasks.Limits { cpu: :total(100ms) }
   expect tasks.isolated(limits: limits, () => feed_waves(4_000, width, 1)) == 2 * (4_000 - width)
 }
+
+// The same limit has to hold for a narrow window, and for one that's a thousand strides wide.
+fn expect_no_slower_when_wide<T: Scalar>(
+  stride: Int,
+  count_windows: concurrent fn(Polyline<T>, Int) -> Int fails Problem,
+) {
+  steps = 2_000 * stride
+  path = Polyline<T>.from_samples(List.filled_by(2 * (steps + 1), i => T.whole(i * i % 11)), 2)
+  limits = tasks.Limits { cpu: :total(10us * steps) }
+  for width in [stride + 1, steps / 2] {
+    expect tasks.isolated(limits: limits, () => count_windows(path, width))
+      == (steps - width) / stride + 1
+  }
+}
+
+test "the time for leads doesn't grow with the width, at any stride" {
+  stride = each(1, 2, 3, 4, 5, 6, 7, 8, 25)
+  expect_no_slower_when_wide<F64>(stride, (path, width) => {
+    window_leads(path, width, stride, 0, 1, 0.0).size
+  })
+
+  expect_no_slower_when_wide<Fraction>(stride, (path, width) => {
+    window_leads(path, width, stride, 0, 1, Fraction(0)).size
+  })
+}
+
+test "the time for signatures doesn't grow with the width, at any stride" {
+  stride = each(1, 2, 3, 4, 5, 6, 7, 8, 25)
+  expect_no_slower_when_wide<F64>(stride, (path, width) => {
+    window_signatures(path, width, stride, 2).size
+  })
+}
