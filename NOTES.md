@@ -1,14 +1,14 @@
 # Notes
 
 ## Open questions
-- Should exact terms that no path has be refused? The ticket for restoring lists no such refusal, but they'd break rules 2 and 5. For example, [1, 0, 0, 0, 0, 0] with 2 channels and depth 2 wouldn't give the identity when joined to its reverse, nor come back from its logarithm. So fractions refuse them, with `not_a_signature`. Floats can't, since rounding leaves real signatures slightly off too, and nor can a caller's own scalar unless it says `never_rounds`.
+None.
 
 ## Rules that must always hold
 1. With exact scalars, the signature of two joined paths is the product of their signatures.
-2. With exact scalars, a path followed by its reverse gives the identity, and removing a known beginning leaves the signature of the rest.
+2. With exact scalars, a path followed by its reverse gives the identity, and removing a known beginning leaves the signature of the rest. With a caller's own scalar that doesn't say `never_rounds`, this doesn't cover restored terms that no path has.
 3. With exact scalars, extra points along a straight segment change nothing.
 4. A lead is reported only when the signed area is nonzero. Rounding never invents a lead or swaps the leader.
-5. The compact logarithm loses nothing: with exact scalars, the signature can be rebuilt from it, at any depth.
+5. The compact logarithm loses nothing: with exact scalars, the signature can be rebuilt from it, at any depth. With a caller's own scalar that doesn't say `never_rounds`, this doesn't cover restored terms that no path has.
 6. Exact scalars never round or overflow, and `==` on fractions compares their values, whatever signs they were made with.
 7. Bad input is refused with a reason, and no answer ever holds a NaN or an infinity.
 8. In floats, with two or more channels and a depth above 10, `exp()` never gives a signature. That limit refuses no other call.
@@ -17,7 +17,7 @@
 11. However a recording is cut into pieces, the answers are those for the whole recording at once, to the last bit. A piece that's refused changes nothing.
 12. In floats, the time for windows goes with the number of points and windows, and not with the width. The memory kept between feeds doesn't grow with the recording, and a width costs nothing until its points arrive.
 13. A signature restored from its own terms equals the original, at any depth, and in floats to the last bit.
-14. Restoring never alters a term.
+14. Restoring never alters a term. It refuses exact terms that no path has, and accepts any finite floats. A caller's own scalar is only checked if it says `never_rounds`.
 15. In floats, the windows of a whole path take memory in proportion to its points and the answers, whatever the width.
 
 ## Other rules

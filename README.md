@@ -312,7 +312,7 @@ The proofs are for floats and fractions, and don't cover a `Scalar` of your own.
 - That a window's lead is exactly that of its own points, and its float signature is close to theirs, by a slow model that cuts each window out.
 - That other points and the cutting of a recording change no lead, and no bit of a float signature.
 - That in floats the time for windows doesn't grow with the width, at stride 1 and at larger strides, and the memory kept between feeds doesn't grow with the recording.
-- That in floats a whole path's windows take memory in proportion to its points and the answers, and that a few take about as long as its signature.
+- That in floats a whole path's windows take memory in proportion to its points and the answers, and that a few take no more than about twice as long as its signature.
 - That a call on a signature or a logarithm takes memory in proportion to the terms, and that no call on one channel's signature takes more than depth².
 - That arithmetic between a long fraction and a short one takes time in proportion to the length, so that an exact area of 10,000 points with many denominators takes under 10 s.
 - Converting fractions to and from floats, and printing them.
