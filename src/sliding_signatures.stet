@@ -269,6 +269,7 @@ fn reach_back<T: Scalar>(
   }
 
   for done in 0..strides {
+    // Each join moves the start back by a stride.
     invariant is_between(beginning, slide, depth, from - done * stride, end)
 
     last = from - done * stride

@@ -107,7 +107,6 @@ pub proof fn factors_stay_coprime(a: Int, m: Int, b: Int, n: Int) {
 
   (s, t) = bezout(a * m, b * n)
   makes_one(a, b, s * m, t * n)
-  makes_one(b, a, t * n, s * m)
 }
 
 pub proof fn product_stays_coprime(a: Int, b: Int, c: Int) {

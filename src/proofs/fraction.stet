@@ -29,6 +29,8 @@ proof fn sum_is_reduced(x: Fraction, y: Fraction, x_only: Int, y_only: Int, over
   factor = cancelled(over_shared, top, shared)
   own_part_stays(x, x_only, shared, y_only, y.top(), over_shared.top(), factor)
   own_part_stays(y, y_only, shared, x_only, x.top(), over_shared.top(), factor)
+
+  // The numerator has nothing in common with any of the denominator's three factors.
   divisor.product_stays_coprime(over_shared.top(), over_shared.bottom(), x_only)
   divisor.product_stays_coprime(over_shared.top(), over_shared.bottom() * x_only, y_only)
 }
@@ -69,5 +71,7 @@ proof fn product_is_reduced(x: Fraction, y: Fraction, left: Fraction, right: Fra
   divisor.factors_stay_coprime(right.top(), n, left.bottom(), m)
   divisor.product_stays_coprime(left.top(), left.bottom(), right.bottom())
   divisor.product_stays_coprime(right.top(), left.bottom(), right.bottom())
+
+  // The denominator has nothing in common with either numerator, and so nor with their product.
   divisor.product_stays_coprime(bottom, left.top(), right.top())
 }
