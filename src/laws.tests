@@ -1,7 +1,7 @@
 // The laws are proved for calls that return. This test is for the rest: that no call panics.
 
 import sim
-import ./model { Channels, Depth, Numerator, Steps, origin, walk }
+import ./fixtures { Channels, Depth, Numerator, Steps, origin, walk }
 
 test "each law's calls return" (steps: Steps, channels: Channels, depth: Depth, sixths: Numerator) {
   points = walk(origin(channels), steps)

@@ -1,4 +1,5 @@
-import ./model { Channels }
+import ./fixtures { Channels }
+import ./model
 
 expect words(2, 3) == [[0], [1], [0, 1], [0, 0, 1], [0, 1, 1]]
 expect words(1, 9) == [[0]]

@@ -1,63 +1,9 @@
-// Generated paths, and a slow model that works out a signature from its definition by integrating
-// polynomials. It shares nothing with the package but Fraction.
+// A slow model that works out a signature from its definition by integrating polynomials. It shares
+// nothing with the package but Fraction.
 
 import ./fraction { Fraction }
-import ./polyline { Polyline }
-import ./problem { Problem }
-import ./scalar { Scalar }
-import ./signature { Signature }
-import ./slide { Window }
-
-pub type Channels = Int where 1 <= it <= 3
-pub type Depth = Int where 1 <= it <= 4
-pub type Numerator = Int where -9 <= it <= 9
-pub type Denominator = Int where 1 <= it <= 4
-
-// A step in up to three channels.
-pub data Step { numerators: [Numerator; 3], denominator: Denominator }
-pub type Steps = List<Step> where it.size <= 5
 
 pub type Points = List<List<Fraction>>
-
-pub fn origin(channels: Int) -> List<Fraction> { List.filled(channels, Fraction(0)) }
-
-// Returns the start, and each point that the steps reach from there.
-pub fn walk(start: [Fraction], steps: [Step]) -> Points {
-  var points: Points = [copy start]
-  for at, step in steps {
-    points.push(List.filled_by(start.size, channel => {
-      points[at][channel].add(Fraction(step.numerators[channel], step.denominator))
-    }))
-  }
-
-  points
-}
-
-pub fn whole_points(points: [List<Int>]) -> Points {
-  points.map(point => point.map(n => Fraction(n)))
-}
-
-pub fn to_floats(numbers: [Fraction]) -> List<F64> {
-  numbers.map(x => x.to_float() else panic("a test's numbers are small"))
-}
-
-pub fn exact_signature(points: Points, depth: Int) -> Signature<Fraction> {
-  Signature.of(Polyline<Fraction>.new(points), depth)
-}
-
-pub fn float_signature(points: [List<F64>], depth: Int) -> Signature<F64> {
-  Signature.of(Polyline<F64>.new(points), depth)
-}
-
-// Whether each float is the exact number to nine digits, or to nine places if it's small.
-pub fn are_near(floats: [F64], exact: [Fraction]) -> Bool {
-  if floats.size != exact.size { return false }
-  for i, x in to_floats(exact) {
-    if not floats[i].is_near(x, 1e-9 * max(x.abs(), 1.0)) { return false }
-  }
-
-  true
-}
 
 // Lists the words of 1 to `depth` letters, with shorter ones first and then in dictionary order.
 pub fn all_words(channels: Int, depth: Int) -> List<List<Int>> {
@@ -145,59 +91,4 @@ pub fn is_signature(channels: Int, depth: Int, terms: [Fraction]) -> Bool {
 fn shuffles(u: [Int], v: [Int]) -> List<List<Int>> {
   if u.is_empty() or v.is_empty() { return [u + v] }
   shuffles(u[1..], v).map(rest => u[..1] + rest) + shuffles(u, v[1..]).map(rest => v[..1] + rest)
-}
-
-// A scalar of a caller's own. It's as large and as fast as a float, and rounds in the same way.
-pub data OwnScalar { value: F64 }
-
-pub OwnScalar is Scalar {
-  fn whole(n: Int) -> OwnScalar { own(F64(n)) }
-  fn plus(self, other: OwnScalar) -> OwnScalar { own(@value + other.value) }
-  fn negated(self) -> OwnScalar { own(0.0 - @value) }
-  fn times(self, other: OwnScalar) -> OwnScalar { own(@value * other.value) }
-  fn over(self, divisor: Int) -> OwnScalar { own(@value / F64(divisor)) }
-  fn exceeds(self, other: OwnScalar) -> Bool { @value > other.value }
-  fn is_real(self) -> Bool { @value.is_finite() }
-
-  fn dot(a: [OwnScalar], b: [OwnScalar]) -> OwnScalar {
-    own(F64.dot(a.map(x => x.value), b.map(x => x.value)))
-  }
-}
-
-pub fn own(value: F64) -> OwnScalar { OwnScalar { value } }
-
-// Recordings that are long enough for several windows, and for a slide to drop its oldest points.
-pub type Recording = List<[Numerator; 3]> where it.size <= 40
-pub type Width = Int where 1 <= it <= 9
-pub type Stride = Int where 1 <= it <= 5
-
-// Returns a point at the origin and then the recording's, in sevenths, which floats have to round.
-pub fn sevenths<T: Scalar>(recording: [[Numerator; 3]], channels: Int) -> List<List<T>> {
-  [List.filled(channels, T.whole(0))].list()
-    + recording.map(point => point[..channels].map(n => T.whole(n).over(7)))
-}
-
-// The ticket's recording R.
-pub fn short_recording<T: Scalar>() -> List<List<T>> {
-  [[0, 0], [2, 0], [2, 3], [2, 5], [4, 5], [6, 5]].map(point => point.map(n => T.whole(n)))
-}
-
-// A slow model of windows, which cuts each one out and asks about it as a path.
-pub fn cut_out<T: Scalar, A: Owned>(
-  points: [List<T>],
-  width: Int,
-  stride: Int,
-  ask: fn(Polyline<T>) -> A fails Problem,
-) -> List<Window<A>> {
-  var windows = List<Window<A>>()
-  for start in 0..points.size - width by stride {
-    answer = ask(Polyline<T>.new(points[start..=start + width])) catch problem {
-      windows.push(Window { start, answer: :failed(problem) })
-      continue
-    }
-
-    windows.push(Window { start, answer: :ok(answer) })
-  }
-
-  windows
 }

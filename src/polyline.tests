@@ -1,6 +1,7 @@
 import math { tau }
+import ./fixtures { Steps, float_signature, walk, whole_points }
 import ./fraction { Fraction }
-import ./model { Steps }
+import ./model
 
 test "points and interleaved samples make the same path" {
   path = Polyline<F64>.new([[0.0, 1.0], [2.0, 3.0], [4.0, 5.0]])
@@ -54,14 +55,14 @@ test "a wave leads its delayed copy, unless the copy is negated" {
 }
 
 test "a figure of eight, a segment and a point have no lead" {
-  eight = model.whole_points([[0, 0], [1, 1], [1, 0], [0, 1], [0, 0]])
+  eight = whole_points([[0, 0], [1, 1], [1, 0], [0, 1], [0, 0]])
   expect Polyline<Fraction>.new(eight[..each(1, 2, 5)]).lead(0, 1) is none
 }
 
 type Channel = Int where 0 <= it <= 2
 
 test "a lead follows the area in the signature" (steps: Steps, a: Channel, b: Channel) {
-  points = model.walk([Fraction(7), Fraction(-1, 3), Fraction(2)], steps)
+  points = walk([Fraction(7), Fraction(-1, 3), Fraction(2)], steps)
   path = Polyline<Fraction>.new(points)
   area =
     model.iterated_integral(points, [a, b]).sub(model.iterated_integral(points, [b, a])).div_int(2)
@@ -77,7 +78,7 @@ test "rounding doesn't invent a lead" {
   // This path retraces itself, though rounding leaves some area in its signature.
   there: List<List<F64>> = [[0.1, 0.7], [0.35, 0.2], [1.3, 0.9], [0.6, 2.3]]
   points = there + there.reversed()
-  signature = model.float_signature(points, 2)
+  signature = float_signature(points, 2)
   expect signature.term([0, 1]) != signature.term([1, 0])
   expect Polyline<F64>.new(points).lead(0, 1) is none
 }

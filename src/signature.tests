@@ -1,10 +1,14 @@
 import sim
 import tasks
+import ./fixtures {
+  Channels, Depth, Numerator, OwnScalar, Steps, are_near, exact_signature, float_signature, origin,
+  own, to_floats, walk, whole_points,
+}
 import ./fraction { Fraction }
-import ./model { Channels, Depth, OwnScalar, Steps, exact_signature, float_signature, origin, walk }
+import ./model
 
 test "right and then up has the terms that are worked out by hand" {
-  corner = exact_signature(model.whole_points([[0, 0], [2, 0], [2, 3]]), 3)
+  corner = exact_signature(whole_points([[0, 0], [2, 0], [2, 3]]), 3)
   expect "{corner.terms()}" == "[2, 3, 2, 6, 0, 9/2, 4/3, 6, 0, 9, 0, 0, 0, 9/2]"
   expect corner.channels() == 2 and corner.depth() == 3
   expect corner.term([]) == Fraction(1)
@@ -24,13 +28,13 @@ test "deep and wide signatures match the model too" {
   points = List.filled_by(4, i => List.filled_by(channels, c => Fraction((i * i + c * i) % 7, 4)))
   expected = model.all_words(channels, depth).map(word => model.iterated_integral(points, word))
   expect exact_signature(points, depth).terms() == expected
-  expect model.are_near(float_signature(points.map(model.to_floats), depth).terms(), expected)
+  expect are_near(float_signature(points.map(to_floats), depth).terms(), expected)
 }
 
 test "floats come close to the exact terms" (steps: Steps, channels: Channels, depth: Depth) {
   points = walk(origin(channels), steps)
-  floats = float_signature(points.map(model.to_floats), depth)
-  expect model.are_near(floats.terms(), exact_signature(points, depth).terms())
+  floats = float_signature(points.map(to_floats), depth)
+  expect are_near(floats.terms(), exact_signature(points, depth).terms())
 }
 
 // From 0 to 6 sixths stays on the segment. The rest go past one of its ends and come back.
@@ -104,10 +108,10 @@ test "a path and its reverse give the identity" (steps: Steps, channels: Channel
 }
 
 test "floats join and reverse like fractions" (first: Steps, second: Steps, depth: Depth) {
-  beginning = float_signature(walk(origin(3), first).map(model.to_floats), depth)
-  rest = float_signature(walk(origin(3), second).map(model.to_floats), depth)
+  beginning = float_signature(walk(origin(3), first).map(to_floats), depth)
+  rest = float_signature(walk(origin(3), second).map(to_floats), depth)
   backward = exact_signature(walk(origin(3), first + second).reversed(), depth)
-  expect model.are_near(beginning.join(rest).reversed().terms(), backward.terms())
+  expect are_near(beginning.join(rest).reversed().terms(), backward.terms())
   expect beginning.reversed().reversed() == beginning
 }
 
@@ -126,8 +130,8 @@ test "the distance tells apart paths that have the same ends" {
 
 test "the distance counts every level" {
   // The terms are 2, 2, 4/3 and 2/3, against -1, 1/2, -1/6 and 1/24.
-  forward = exact_signature(model.whole_points([[0], [2]]), 4)
-  back = exact_signature(model.whole_points([[0], [-1]]), 4)
+  forward = exact_signature(whole_points([[0], [2]]), 4)
+  back = exact_signature(whole_points([[0], [-1]]), 4)
   expect forward.squared_distance(back) == Fraction(9 * 64 + 9 * 16 + 9 * 16 + 25, 64)
 }
 
@@ -141,9 +145,9 @@ test "the distance matches the model" (
   expected = model.squared_distance(a, b, depth)
   expect exact_signature(a, depth).squared_distance(exact_signature(b, depth)) == expected
 
-  floats = float_signature(a.map(model.to_floats), depth)
-  distance = floats.squared_distance(float_signature(b.map(model.to_floats), depth))
-  expect model.are_near([distance], [expected])
+  floats = float_signature(a.map(to_floats), depth)
+  distance = floats.squared_distance(float_signature(b.map(to_floats), depth))
+  expect are_near([distance], [expected])
 }
 
 test "the laws and the distance hold for deep and wide signatures" {
@@ -161,9 +165,9 @@ test "the laws and the distance hold for deep and wide signatures" {
   finer.insert(1, points[1].map(x => x.div_int(3)))  // The first point is the origin.
   expect exact_signature(finer, depth) == whole
 
-  floats = float_signature(points[..3].map(model.to_floats), depth)
-    .join(float_signature(points[2..].map(model.to_floats), depth))
-  expect model.are_near(floats.reversed().terms(), whole.reversed().terms())
+  floats = float_signature(points[..3].map(to_floats), depth)
+    .join(float_signature(points[2..].map(to_floats), depth))
+  expect are_near(floats.reversed().terms(), whole.reversed().terms())
 }
 
 test "signatures of different shapes are refused" {
@@ -183,14 +187,14 @@ test "a join or a distance that overflows is refused" {
 }
 
 test "the logarithm of right and then up is the Baker-Campbell-Hausdorff series" {
-  log = exact_signature(model.whole_points([[0, 0], [1, 0], [1, 1]]), 4).log()
+  log = exact_signature(whole_points([[0, 0], [1, 0], [1, 1]]), 4).log()
   expect log.words()[2..]
     == [[0, 1], [0, 0, 1], [0, 1, 1], [0, 0, 0, 1], [0, 0, 1, 1], [0, 1, 1, 1]]
   expect "{log.terms}" == "[1, 1, 1/2, 1/12, 1/12, 0, 1/24, 0]"
 }
 
 test "a segment's logarithm is just its movement" {
-  log = exact_signature(model.whole_points([[1, 1], [4, -6]]), 7).log()
+  log = exact_signature(whole_points([[1, 1], [4, -6]]), 7).log()
   expect log.terms == [Fraction(3), Fraction(-7)].list() + List.filled(39, Fraction(0))
 }
 
@@ -198,7 +202,7 @@ test "the logarithm matches its series" (steps: Steps, channels: Channels, depth
   points = walk(origin(channels), steps)
   log = exact_signature(points, depth).log()
   expect log.terms == log.words().map(word => model.log_term(points, word))
-  expect model.are_near(float_signature(points.map(model.to_floats), depth).log().terms, log.terms)
+  expect are_near(float_signature(points.map(to_floats), depth).log().terms, log.terms)
 }
 
 test "a deep or wide logarithm matches its series too" {
@@ -206,7 +210,7 @@ test "a deep or wide logarithm matches its series too" {
   points = List.filled_by(4, i => List.filled_by(channels, c => Fraction((i * i + c * i) % 7, 4)))
   log = exact_signature(points, depth).log()
   expect log.terms == log.words().map(word => model.log_term(points, word))
-  expect model.are_near(float_signature(points.map(model.to_floats), depth).log().terms, log.terms)
+  expect are_near(float_signature(points.map(to_floats), depth).log().terms, log.terms)
 }
 
 test "the logarithm loses nothing" (steps: Steps, channels: Channels, depth: Depth) {
@@ -220,8 +224,8 @@ test "a deep logarithm loses nothing" {
   signature = exact_signature(points, depth)
   expect signature.log().exp() == signature
 
-  floats = float_signature(points.map(model.to_floats), depth)
-  expect model.are_near(floats.log().exp().terms(), signature.terms())
+  floats = float_signature(points.map(to_floats), depth)
+  expect are_near(floats.log().exp().terms(), signature.terms())
 }
 
 const corner_points: List<List<F64>> = [[0.0, 0.0], [2.0, 0.0], [2.0, 3.0]]
@@ -275,7 +279,7 @@ test "a round trip at depth 10 is as close as the README says" {
 }
 
 test "fractions have no limit on the depth" {
-  signature = exact_signature(model.whole_points([[0, 0], [2, 0], [2, 3]]), 12)
+  signature = exact_signature(whole_points([[0, 0], [2, 0], [2, 3]]), 12)
   expect signature.log().exp() == signature
 }
 
@@ -289,7 +293,7 @@ type GreatDepth = Int where 8 <= it <= 14
 // On a path of some length, no term of k letters can be above length^k / k!. A term that comes back
 // has to be within a thousandth of that.
 test "a float round trip is refused, or comes close" (steps: Steps, depth: GreatDepth) {
-  points = walk(origin(2), steps).map(model.to_floats)
+  points = walk(origin(2), steps).map(to_floats)
   signature = float_signature(points, depth)
   rebuilt = signature.log().exp() catch :too_deep_for_floats { return }
 
@@ -309,7 +313,7 @@ test "a float round trip is refused, or comes close" (steps: Steps, depth: Great
   }
 }
 
-test "any terms are the logarithm of a signature" (numbers: [model.Numerator; 14]) {
+test "any terms are the logarithm of a signature" (numbers: [Numerator; 14]) {
   log = LogSignature<Fraction>.new(2, 5, numbers.map(n => Fraction(n, 2)))
   signature = log.exp()
   expect signature.log() == log
@@ -465,7 +469,7 @@ test "restoring refuses the first infinity or NaN, once the count is right" {
   (nan, infinity) = (F64.nan(), F64.infinity())
   terms = [2.0, 3.0, 2.0, nan, 0.0, infinity]
   expect Signature<F64>.from_terms(2, 2, terms) fails :not_finite(3)
-  expect Signature<OwnScalar>.from_terms(2, 2, terms.map(model.own)) fails :not_finite(3)
+  expect Signature<OwnScalar>.from_terms(2, 2, terms.map(own)) fails :not_finite(3)
   expect Signature<F64>.from_terms(2, 1, [-infinity, 0.0]) fails :not_finite(0)
   expect Signature<F64>.from_terms(2, 1, [0.0, infinity]) fails :not_finite(1)
   expect Signature<F64>.from_terms(2, 2, [2.0, 3.0, nan]) fails :expected_signature_terms(6)
@@ -515,8 +519,8 @@ test "a signature is restored from its own terms, whichever call made it" (
 ) {
   points = walk(origin(channels), steps)
   expect_each_call_to_be_restored(points, depth)
-  expect_each_call_to_be_restored(points.map(model.to_floats), depth)
-  expect_each_call_to_be_restored(points.map(point => model.to_floats(point).map(model.own)), depth)
+  expect_each_call_to_be_restored(points.map(to_floats), depth)
+  expect_each_call_to_be_restored(points.map(point => to_floats(point).map(own)), depth)
 }
 
 test "fractions that no path has are refused" {
@@ -543,7 +547,7 @@ test "changed fractions are restored only if they're still a signature, and then
   steps: Steps,
   channels: Channels,
   depth: Depth,
-  amount: model.Numerator,
+  amount: Numerator,
   is_mirrored: Bool,
 ) {
   words = model.all_words(channels, depth)
@@ -577,7 +581,7 @@ test "deep and wide fractions are restored, but not with any one term changed" {
   }
 }
 
-test "the signature of any exact logarithm is restored" (numbers: [model.Numerator; 14]) {
+test "the signature of any exact logarithm is restored" (numbers: [Numerator; 14]) {
   signature = LogSignature<Fraction>.new(2, 5, numbers.map(n => Fraction(n, 2))).exp()
   expect restored(signature) == signature
 }

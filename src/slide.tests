@@ -1,8 +1,8 @@
 // Tests of feeding, for signatures and leads side by side.
 
 import tasks
+import ./fixtures { OwnScalar, Recording, Stride, Width, own, sevenths, short_recording }
 import ./fraction { Fraction }
-import ./model { OwnScalar, Recording, Stride, Width, sevenths, short_recording }
 import ./polyline { Lead, Polyline }
 import ./signature { Signature }
 import ./sliding_leads { SlidingLeads, window_leads }
@@ -77,7 +77,7 @@ test "a few wide windows have the same bits whole as fed a point at a time" {
 // Unlike a float, this scalar has its long strides joined, and not taken a step at a time.
 test "a caller's scalar that rounds gives the same signatures whole as fed" {
   (width, stride, count) = (each(7, 23), each(1..=6), each(24, 30, 60))
-  points = List.filled_by(count, i => [model.own(F64(i).sin()), model.own(F64(i * i).cos())].list())
+  points = List.filled_by(count, i => [own(F64(i).sin()), own(F64(i * i).cos())].list())
   var sliding = SlidingSignatures<OwnScalar>.new(2, width, stride, 3)
   expect sliding.feed(points)
     == window_signatures(Polyline<OwnScalar>.new(points), width, stride, 3)

@@ -1,6 +1,7 @@
 import tasks
+import ./fixtures { Numerator, OwnScalar, Recording, Stride, Width, sevenths, short_recording }
 import ./fraction { Fraction }
-import ./model { OwnScalar, Recording, Stride, Width, sevenths, short_recording }
+import ./window_model { cut_out }
 
 fn leads_of<T: Scalar>(
   points: [List<T>],
@@ -73,7 +74,7 @@ fn expect_own_leads<T: Scalar>(
   noise: T,
 ) {
   expect window_leads(Polyline<T>.new(points), width, stride, a, b, noise)
-    == model.cut_out(points, width, stride, path => path.lead(a, b, noise))
+    == cut_out(points, width, stride, path => path.lead(a, b, noise))
 }
 
 type Channel = Int where 0 <= it <= 2
@@ -102,7 +103,7 @@ test "every width and stride fits a longer recording" {
 const scales = [-1074, -1040, -540, -530, -490, 0, 490, 510, 513, 1020]
 
 type ScaleIndex = Int where 0 <= it < 10
-data Coordinate { digits: model.Numerator, scale: ScaleIndex }
+data Coordinate { digits: Numerator, scale: ScaleIndex }
 type WildRecording = List<[Coordinate; 2]> where 1 <= it.size <= 30
 
 test "a float lead is exact among points of any sizes" (

@@ -1,6 +1,9 @@
 import tasks
+import ./fixtures {
+  Channels, Depth, OwnScalar, Recording, Stride, Width, are_near, sevenths, short_recording,
+}
 import ./fraction { Fraction }
-import ./model { Channels, Depth, OwnScalar, Recording, Stride, Width, sevenths, short_recording }
+import ./window_model { cut_out }
 
 fn windows_of<T: Scalar>(
   points: [List<T>],
@@ -130,13 +133,13 @@ test "a window has the signature of its own points" (
   depth: Depth,
 ) {
   points = sevenths<Fraction>(recording, channels)
-  expected = model.cut_out(points, width, stride, path => Signature.of(path, depth))
+  expected = cut_out(points, width, stride, path => Signature.of(path, depth))
   expect windows_of(points, width, stride, depth) == expected
 
   floats = windows_of(sevenths<F64>(recording, channels), width, stride, depth)
   expect floats.map(window => window.start) == expected.map(window => window.start)
   for at, window in floats {
-    expect model.are_near(window.value().terms(), expected[at].value().terms())
+    expect are_near(window.value().terms(), expected[at].value().terms())
   }
 }
 
@@ -144,7 +147,7 @@ test "every width and stride fits a longer recording" {
   (width, stride) = (each(1..=12), each(1..=13))
   points = List.filled_by(60, i => [Fraction(i * i % 11), Fraction(i * i * i % 13)].list())
   expect windows_of(points, width, stride, 3)
-    == model.cut_out(points, width, stride, path => Signature.of(path, 3))
+    == cut_out(points, width, stride, path => Signature.of(path, 3))
 }
 
 test "a window that overflows doesn't spoil the others" {
