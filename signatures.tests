@@ -1,6 +1,7 @@
 import big { Integer }
 import json { Json }
 import math { tau }
+import ./src/fixtures { bits }
 
 expect term_count(2, 4) == 30 and term_count(10, 5) == 111_110 and term_count(1, 7) == 7
 expect term_count(0, 1) fails :no_channels
@@ -78,7 +79,7 @@ test "the README's example of storing gives what it says" {
   stored = json.decode<Stored>(text)
   restored = Signature<F64>.from_terms(stored.channels, stored.depth, stored.terms)
   expect restored == original
-  expect restored.terms().map(x => x.bits()) == original.terms().map(x => x.bits())
+  expect bits(restored.terms()) == bits(original.terms())
 }
 
 data StoredExactly is Json { channels: Int, depth: Int, terms: List<(Text, Text)> }

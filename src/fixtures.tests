@@ -33,6 +33,11 @@ pub fn whole_points(points: [List<Int>]) -> Points {
   points.map(point => point.map(n => Fraction(n)))
 }
 
+// A path from the origin with any number of channels, each of which moves in its own way.
+pub fn jagged_points(count: Int, channels: Int) -> Points {
+  List.filled_by(count, i => List.filled_by(channels, c => Fraction((i * i + c * i) % 7, 4)))
+}
+
 pub fn to_floats(numbers: [Fraction]) -> List<F64> {
   numbers.map(x => x.to_float() else panic("a test's numbers are small"))
 }
@@ -44,6 +49,22 @@ pub fn exact_signature(points: Points, depth: Int) -> Signature<Fraction> {
 pub fn float_signature(points: [List<F64>], depth: Int) -> Signature<F64> {
   Signature.of(Polyline<F64>.new(points), depth)
 }
+
+// Reads a list such as "2, -3, 9/2", so that a test can show the terms that it expects in any
+// scalar.
+pub fn numbers<T: Scalar>(list: Str) -> List<T> {
+  list.split(',').map(number => {
+    (top, bottom) = number.trim().cut('/')
+    T.whole(parse_whole(top)).over(parse_whole(bottom else "1"))
+  })
+}
+
+fn parse_whole(digits: Str) -> Int {
+  digits.to_int() else panic("a test's numbers are well formed")
+}
+
+// Unlike `==`, comparing these tells a zero from a negative zero.
+pub fn bits(floats: [F64]) -> List<u64> { floats.map(x => x.bits()) }
 
 // Whether each float is the exact number to nine digits, or to nine places if it's small.
 pub fn are_near(floats: [F64], exact: [Fraction]) -> Bool {
@@ -89,3 +110,8 @@ pub fn sevenths<T: Scalar>(recording: [[Numerator; 3]], channels: Int) -> List<L
 pub fn short_recording<T: Scalar>() -> List<List<T>> {
   [[0, 0], [2, 0], [2, 3], [2, 5], [4, 5], [6, 5]].map(point => point.map(n => T.whole(n)))
 }
+
+// Point i of a recording that never repeats, and whose floats use all of their digits.
+pub fn wave_point(i: Int) -> List<F64> { [F64(i).sin(), F64(i * i).cos()] }
+
+pub fn waves(count: Int) -> List<List<F64>> { List.filled_by(count, i => wave_point(i)) }

@@ -1,8 +1,8 @@
 import sim
 import tasks
 import ./fixtures {
-  Channels, Depth, Numerator, OwnScalar, Steps, are_near, exact_signature, float_signature, origin,
-  own, to_floats, walk, whole_points,
+  Channels, Depth, Numerator, OwnScalar, Steps, are_near, bits, exact_signature, float_signature,
+  jagged_points, numbers, origin, own, to_floats, walk, whole_points,
 }
 import ./fraction { Fraction }
 import ./model
@@ -25,7 +25,7 @@ test "each term is its iterated integral" (steps: Steps, channels: Channels, dep
 
 test "deep and wide signatures match the model too" {
   (channels, depth) = each((1, 25), (2, 8), (9, 3), (33, 2))
-  points = List.filled_by(4, i => List.filled_by(channels, c => Fraction((i * i + c * i) % 7, 4)))
+  points = jagged_points(4, channels)
   expected = model.all_words(channels, depth).map(word => model.iterated_integral(points, word))
   expect exact_signature(points, depth).terms() == expected
   expect are_near(float_signature(points.map(to_floats), depth).terms(), expected)
@@ -152,7 +152,7 @@ test "the distance matches the model" (
 
 test "the laws and the distance hold for deep and wide signatures" {
   (channels, depth) = each((1, 25), (2, 7), (4, 5), (9, 3), (33, 2))
-  points = List.filled_by(5, i => List.filled_by(channels, c => Fraction((i * i + c * i) % 7, 4)))
+  points = jagged_points(5, channels)
   whole = exact_signature(points, depth)
   beginning = exact_signature(points[..3].list(), depth)
   rest = exact_signature(points[2..].list(), depth)
@@ -207,7 +207,7 @@ test "the logarithm matches its series" (steps: Steps, channels: Channels, depth
 
 test "a deep or wide logarithm matches its series too" {
   (channels, depth) = each((2, 7), (3, 5), (7, 3))
-  points = List.filled_by(4, i => List.filled_by(channels, c => Fraction((i * i + c * i) % 7, 4)))
+  points = jagged_points(4, channels)
   log = exact_signature(points, depth).log()
   expect log.terms == log.words().map(word => model.log_term(points, word))
   expect are_near(float_signature(points.map(to_floats), depth).log().terms, log.terms)
@@ -220,7 +220,7 @@ test "the logarithm loses nothing" (steps: Steps, channels: Channels, depth: Dep
 
 test "a deep logarithm loses nothing" {
   (channels, depth) = each((1, 12), (2, 9), (3, 6), (5, 4))
-  points = List.filled_by(5, i => List.filled_by(channels, c => Fraction((i * i + c * i) % 7, 4)))
+  points = jagged_points(5, channels)
   signature = exact_signature(points, depth)
   expect signature.log().exp() == signature
 
@@ -313,8 +313,8 @@ test "a float round trip is refused, or comes close" (steps: Steps, depth: Great
   }
 }
 
-test "any terms are the logarithm of a signature" (numbers: [Numerator; 14]) {
-  log = LogSignature<Fraction>.new(2, 5, numbers.map(n => Fraction(n, 2)))
+test "any terms are the logarithm of a signature" (numerators: [Numerator; 14]) {
+  log = LogSignature<Fraction>.new(2, 5, numerators.map(n => Fraction(n, 2)))
   signature = log.exp()
   expect signature.log() == log
   expect signature.join(signature.reversed()) == Signature<Fraction>.identity(2, 5)
@@ -406,24 +406,22 @@ fn restored<T: Scalar>(signature: Signature<T>) -> Signature<T> {
   Signature<T>.from_terms(signature.channels(), signature.depth(), signature.terms())
 }
 
-fn halves<T: Scalar>(numerators: [Int]) -> List<T> { numerators.map(n => T.whole(n).over(2)) }
-
 fn whole_signature<T: Scalar>(points: [List<Int>], depth: Int) -> Signature<T> {
   Signature.of(Polyline<T>.new(points.map(point => point.map(n => T.whole(n)))), depth)
 }
 
 fn expect_a_restored_signature_to_be_ordinary<T: Scalar>() {
-  corner = Signature<T>.from_terms(2, 2, halves<T>([4, 6, 4, 12, 0, 9]))
+  corner = Signature<T>.from_terms(2, 2, numbers<T>("2, 3, 2, 6, 0, 9/2"))
   expect corner == whole_signature<T>([[0, 0], [2, 0], [2, 3]], 2)
   expect corner.term([0, 1]) == T.whole(6) and corner.term([]) == T.whole(1)
-  expect corner.log().terms == halves<T>([4, 6, 6])
-  expect corner.reversed().terms() == halves<T>([-4, -6, 4, 0, 12, 9])
+  expect corner.log().terms == numbers<T>("2, 3, 3")
+  expect corner.reversed().terms() == numbers<T>("-2, -3, 2, 0, 6, 9/2")
 
-  up = Signature<T>.from_terms(2, 2, halves<T>([0, 4, 0, 0, 0, 4]))
-  expect corner.join(up).terms() == halves<T>([4, 10, 4, 20, 0, 25])
+  up = Signature<T>.from_terms(2, 2, numbers<T>("0, 2, 0, 0, 0, 2"))
+  expect corner.join(up).terms() == numbers<T>("2, 5, 2, 10, 0, 25/2")
 
-  right = Signature<T>.from_terms(2, 2, halves<T>([4, 0, 4, 0, 0, 0]))
-  expect corner.without_beginning(right).terms() == halves<T>([0, 6, 0, 0, 0, 9])
+  right = Signature<T>.from_terms(2, 2, numbers<T>("2, 0, 2, 0, 0, 0"))
+  expect corner.without_beginning(right).terms() == numbers<T>("0, 3, 0, 0, 0, 9/2")
   expect corner.squared_distance(right) == T.whole(261).over(4)
 }
 
@@ -435,8 +433,9 @@ test "a restored signature is an ordinary one" {
 
 fn expect_other_shapes_to_be_restored<T: Scalar>() {
   expect Signature<T>.from_terms(2, 2, List.filled(6, T.whole(0))) == Signature<T>.identity(2, 2)
-  expect Signature<T>.from_terms(1, 3, halves<T>([6, 9, 9])) == whole_signature<T>([[0], [3]], 3)
-  expect Signature<T>.from_terms(3, 1, halves<T>([2, -4, 10]))
+  expect Signature<T>.from_terms(1, 3, numbers<T>("3, 9/2, 9/2"))
+    == whole_signature<T>([[0], [3]], 3)
+  expect Signature<T>.from_terms(3, 1, numbers<T>("1, -2, 5"))
     == whole_signature<T>([[0, 0, 0], [1, -2, 5]], 1)
 }
 
@@ -451,7 +450,7 @@ fn expect_bad_sizes_to_be_refused<T: Scalar>() {
   expect Signature<T>.from_terms(2, 2, zeros) fails :expected_signature_terms(6)
   expect Signature<T>.from_terms(2, 47, zeros) fails :expected_signature_terms(281_474_976_710_654)
 
-  terms = halves<T>([4, 6, 4, 12, 0, 9])
+  terms = numbers<T>("2, 3, 2, 6, 0, 9/2")
   expect Signature<T>.from_terms(each(0, -1), each(2, 0), terms) fails :no_channels
   expect Signature<T>.from_terms(2, each(0, -1), terms) fails :no_depth
   expect Signature<T>.from_terms(2, each(64, Int.max_value()), terms) fails :too_many_terms
@@ -475,8 +474,6 @@ test "restoring refuses the first infinity or NaN, once the count is right" {
   expect Signature<F64>.from_terms(2, 2, [2.0, 3.0, nan]) fails :expected_signature_terms(6)
 }
 
-fn bits(terms: [F64]) -> List<u64> { terms.map(x => x.bits()) }
-
 test "a deep float signature is restored to the last bit, in under a second" {
   signature = float_signature([[0.1, 0.7], [0.4, -0.2], [1.3, 0.9], [0.6, 0.3]], 16)
   expect signature.terms().size == 131_070
@@ -492,7 +489,7 @@ test "restoring alters no float, even a negative zero or the smallest or largest
 
 test "fractions are restored exactly" {
   points: model.Points = [origin(2), [Fraction(1, 3), Fraction(2)], [Fraction(-1), Fraction(1, 7)]]
-  terms = [(-1, 1), (1, 7), (1, 2), (20, 21), (-23, 21), (1, 98)].map(((n, d)) => Fraction(n, d))
+  terms = numbers<Fraction>("-1, 1/7, 1/2, 20/21, -23/21, 1/98")
   expect Signature<Fraction>.from_terms(2, 2, terms) == exact_signature(points, 2)
 
   deep = exact_signature(points, 6)
@@ -526,9 +523,9 @@ test "a signature is restored from its own terms, whichever call made it" (
 test "fractions that no path has are refused" {
   // A path that moves by 1 has 1/2 at [0, 0], and the second has the wrong sum at [0, 1] and [1,
   // 0].
-  terms = halves<Fraction>(each([2, 0, 0, 0, 0, 0], [4, 6, 4, 12, 1, 9]))
+  terms = numbers<Fraction>(each("1, 0, 0, 0, 0, 0", "2, 3, 2, 6, 1/2, 9/2"))
   expect Signature<Fraction>.from_terms(2, 2, terms) fails :not_a_signature
-  expect Signature<Fraction>.from_terms(1, 3, halves<Fraction>([6, 9, 8])) fails :not_a_signature
+  expect Signature<Fraction>.from_terms(1, 3, numbers<Fraction>("3, 9/2, 4")) fails :not_a_signature
   expect Signature<Fraction>.from_terms(2, 2, terms[..5]) fails :expected_signature_terms(6)
 }
 
@@ -537,7 +534,7 @@ expect "{Problem.not_a_signature}" == "no path has a signature with those terms"
 test "a scalar that may round is taken at its word" {
   expect Signature<F64>.from_terms(1, 2, [1.0, 0.0]).terms() == [1.0, 0.0]
 
-  terms = halves<OwnScalar>([2, 0])
+  terms = numbers<OwnScalar>("1, 0")
   expect Signature<OwnScalar>.from_terms(1, 2, terms).terms() == terms
 }
 
@@ -570,7 +567,7 @@ test "changed fractions are restored only if they're still a signature, and then
 
 test "deep and wide fractions are restored, but not with any one term changed" {
   (channels, depth) = each((1, 25), (2, 7), (3, 4), (9, 2))
-  points = List.filled_by(5, i => List.filled_by(channels, c => Fraction((i * i + c * i) % 7, 4)))
+  points = jagged_points(5, channels)
   signature = exact_signature(points, depth)
   expect restored(signature) == signature
 
@@ -581,7 +578,7 @@ test "deep and wide fractions are restored, but not with any one term changed" {
   }
 }
 
-test "the signature of any exact logarithm is restored" (numbers: [Numerator; 14]) {
-  signature = LogSignature<Fraction>.new(2, 5, numbers.map(n => Fraction(n, 2))).exp()
+test "the signature of any exact logarithm is restored" (numerators: [Numerator; 14]) {
+  signature = LogSignature<Fraction>.new(2, 5, numerators.map(n => Fraction(n, 2))).exp()
   expect restored(signature) == signature
 }

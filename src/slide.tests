@@ -1,7 +1,9 @@
 // Tests of feeding, for signatures and leads side by side.
 
 import tasks
-import ./fixtures { OwnScalar, Recording, Stride, Width, own, sevenths, short_recording }
+import ./fixtures {
+  OwnScalar, Recording, Stride, Width, bits, own, sevenths, short_recording, wave_point, waves,
+}
 import ./fraction { Fraction }
 import ./polyline { Lead, Polyline }
 import ./signature { Signature }
@@ -62,8 +64,8 @@ test "a bad point is refused in a gap too, and an uneven one is reported first" 
   expect leads.feed_samples([0.0, 0.0, 1.0]) fails :uneven_point(7)
 }
 
-fn bits(windows: [Window<Signature<F64>>]) -> List<(Int, List<u64>)> {
-  windows.map(window => (window.start, window.value().terms().map(x => x.bits())))
+fn starts_and_bits(windows: [Window<Signature<F64>>]) -> List<(Int, List<u64>)> {
+  windows.map(window => (window.start, bits(window.value().terms())))
 }
 
 test "a few wide windows have the same bits whole as fed a point at a time" {
@@ -71,13 +73,14 @@ test "a few wide windows have the same bits whole as fed a point at a time" {
   var sliding = SlidingSignatures<F64>.new(2, 991, 1, 4), fed = List<Window<Signature<F64>>>()
   for point in points { fed.append(sliding.feed([point])) }
   expect fed.size == 10
-  expect bits(fed) == bits(window_signatures(Polyline<F64>.new(points), 991, 1, 4))
+  expect starts_and_bits(fed)
+    == starts_and_bits(window_signatures(Polyline<F64>.new(points), 991, 1, 4))
 }
 
 // Unlike a float, this scalar has its long strides joined, and not taken a step at a time.
 test "a caller's scalar that rounds gives the same signatures whole as fed" {
   (width, stride, count) = (each(7, 23), each(1..=6), each(24, 30, 60))
-  points = List.filled_by(count, i => [own(F64(i).sin()), own(F64(i * i).cos())].list())
+  points = waves(count).map(point => point.map(own))
   var sliding = SlidingSignatures<OwnScalar>.new(2, width, stride, 3)
   expect sliding.feed(points)
     == window_signatures(Polyline<OwnScalar>.new(points), width, stride, 3)
@@ -126,7 +129,8 @@ test "any pieces give the whole recording's answers, whatever is refused between
 
     if fed == 0 { continue }
     so_far = Polyline<F64>.new(points[..fed])
-    expect bits(found_signatures) == bits(window_signatures(so_far, width, stride, 3))
+    expect starts_and_bits(found_signatures)
+      == starts_and_bits(window_signatures(so_far, width, stride, 3))
     expect found_leads == window_leads(so_far, width, stride, 2, 0, 0.1)
   }
 
@@ -137,7 +141,7 @@ fn feed_waves(count: Int, width: Int, stride: Int) -> Int {
   var signatures = SlidingSignatures<F64>.new(2, width, stride, 2)
   var leads = SlidingLeads<F64>.new(2, width, stride, 0, 1), windows = 0
   for i in 0..count {
-    point = [F64(i).sin(), F64(i * i).cos()].list()
+    point = wave_point(i)
     windows += signatures.feed([point]).size + leads.feed([point]).size
   }
 

@@ -1,5 +1,7 @@
 import tasks
-import ./fixtures { Numerator, OwnScalar, Recording, Stride, Width, sevenths, short_recording }
+import ./fixtures {
+  Numerator, OwnScalar, Recording, Stride, Width, sevenths, short_recording, waves,
+}
 import ./fraction { Fraction }
 import ./window_model { cut_out }
 
@@ -95,7 +97,7 @@ test "a window has exactly the lead of its own points" (
 
 test "every width and stride fits a longer recording" {
   (width, stride) = (each(1..=12), each(1..=13))
-  points = List.filled_by(60, i => [F64(i).sin(), F64(i * i).cos()].list())
+  points = waves(60)
   expect_own_leads(points, width, stride, 0, 1, 0.0)
 }
 
@@ -117,8 +119,7 @@ test "a float lead is exact among points of any sizes" (
 
 test "a float lead is exact at the edges of the floats" {
   scale = each(-545..=-505) + each(0, 1040)
-  points =
-    List.filled_by(20, i => [F64(i).sin().ldexp(scale), F64(i * i).cos().ldexp(scale)].list())
+  points = waves(20).map(point => point.map(x => x.ldexp(scale)))
   expect_own_leads(points, 4, 1, 0, 1, 0.0)
 }
 
@@ -132,7 +133,7 @@ test "a glitch leaves no lead behind on a straight line" {
 
 // A test counts steps for CPU time, so this limit is the same on any machine.
 test "the time for leads doesn't grow with the width" {
-  points = List.filled_by(2_000, i => [F64(i).sin(), F64(i * i).cos()].list())
+  points = waves(2_000)
   width = each(2, 1_000)
   limits = tasks.Limits { cpu: :total(50ms) }
   expect tasks.isolated(limits: limits, () => leads_of(points, width, 1).size) == 2_000 - width

@@ -1,6 +1,7 @@
 import tasks
 import ./fixtures {
-  Channels, Depth, OwnScalar, Recording, Stride, Width, are_near, sevenths, short_recording,
+  Channels, Depth, OwnScalar, Recording, Stride, Width, are_near, bits, numbers, sevenths,
+  short_recording, waves,
 }
 import ./fraction { Fraction }
 import ./window_model { cut_out }
@@ -18,32 +19,27 @@ fn starts_and_terms<T: Scalar>(windows: [Window<Signature<T>>]) -> List<(Int, Li
   windows.map(window => (window.start, window.value().terms()))
 }
 
-// Returns whole numbers, but for the last, which is halved.
-fn terms<T: Scalar>(numbers: [Int; 6]) -> List<T> {
-  List.filled_by(6, at => T.whole(numbers[at]).over(if at == 5 { 2 } else { 1 }))
-}
-
 fn expect_the_short_recording_by_hand<T: Scalar>() {
   points = short_recording<T>()
   expect starts_and_terms(windows_of(points, 2, 1)) == [
-    (0, terms<T>([2, 3, 2, 6, 0, 9])),
-    (1, terms<T>([0, 5, 0, 0, 0, 25])),
-    (2, terms<T>([2, 2, 2, 0, 4, 4])),
-    (3, terms<T>([4, 0, 8, 0, 0, 0])),
+    (0, numbers<T>("2, 3, 2, 6, 0, 9/2")),
+    (1, numbers<T>("0, 5, 0, 0, 0, 25/2")),
+    (2, numbers<T>("2, 2, 2, 0, 4, 2")),
+    (3, numbers<T>("4, 0, 8, 0, 0, 0")),
   ]
 
   touching = windows_of(points, 2, 2)
   expect touching.map(window => window.start) == [0, 2]
   joined = touching[0].value().join(touching[1].value())
-  expect joined.terms() == terms<T>([4, 5, 8, 10, 10, 25])
+  expect joined.terms() == numbers<T>("4, 5, 8, 10, 10, 25/2")
   expect joined == Signature.of(Polyline<T>.new(points[..5]), 2)
 
-  right = terms<T>([2, 0, 2, 0, 0, 0])
+  right = numbers<T>("2, 0, 2, 0, 0, 0")
   expect starts_and_terms(windows_of(points, 1, 3)) == [(0, right), (3, right)]
 
   for stride in [1, Int.max_value()] {
     expect starts_and_terms(windows_of(points, 5, stride))
-      == [(0, terms<T>([6, 5, 18, 10, 20, 25]))]
+      == [(0, numbers<T>("6, 5, 18, 10, 20, 25/2"))]
     expect windows_of(points, 6, stride).is_empty()
     expect windows_of(points, Int.max_value(), stride).is_empty()
   }
@@ -157,11 +153,9 @@ test "a window that overflows doesn't spoil the others" {
     == [(1, [2.0, 3.0, 2.0, 6.0, 0.0, 4.5].list()), (2, [0.0, 5.0, 0.0, 0.0, 0.0, 12.5].list())]
 }
 
-fn bits(window: Window<Signature<F64>>) -> List<u64> { window.value().terms().map(x => x.bits()) }
-
 test "a glitch spoils just the windows that hold it, and leaves every bit of the others" {
   (width, stride, glitch) = (each(1, 2, 5, 6), each(1, 2, 3, 7), each(1e9, 1e200, -F64.max_value()))
-  points = List.filled_by(30, i => [F64(i).sin(), F64(i * i).cos()].list())
+  points = waves(30)
   clean = windows_of(points, width, stride, 3)
   for at in 0..points.size {
     var spoiled = copy points
@@ -170,7 +164,7 @@ test "a glitch spoils just the windows that hold it, and leaves every bit of the
       if window.start <= at <= window.start + width {
         expect (window.answer is :failed(:overflow)) == (glitch != 1e9)
       } else {
-        expect bits(window) == bits(clean[i])
+        expect bits(window.value().terms()) == bits(clean[i].value().terms())
       }
     }
   }
