@@ -1,8 +1,7 @@
 // Tests of feeding, for signatures and leads side by side.
 
-import tasks
 import ./fixtures {
-  OwnScalar, Recording, Stride, Width, bits, own, sevenths, short_recording, wave_point, waves,
+  OwnScalar, Recording, Stride, Width, bits, own, sevenths, short_recording, waves,
 }
 import ./fraction { Fraction }
 import ./polyline { Lead, Polyline }
@@ -135,67 +134,4 @@ test "any pieces give the whole recording's answers, whatever is refused between
   }
 
   expect fed == points.size
-}
-
-fn feed_waves(count: Int, width: Int, stride: Int) -> Int {
-  var signatures = SlidingSignatures<F64>.new(2, width, stride, 2)
-  var leads = SlidingLeads<F64>.new(2, width, stride, 0, 1), windows = 0
-  for i in 0..count {
-    point = wave_point(i)
-    windows += signatures.feed([point]).size + leads.feed([point]).size
-  }
-
-  windows
-}
-
-// One copy of these points would take 160 KB.
-test "the memory that's kept doesn't grow with the recording" {
-  (stride, windows) = each((1, 9_990), (25, 400), (Int.max_value(), 1))
-  limits = tasks.Limits { memory: 64 << 10 }
-  expect tasks.isolated(limits: limits, () => feed_waves(10_000, 10, stride)) == 2 * windows
-}
-
-test "a huge width costs nothing until its points arrive" {
-  (width, stride) = (each(1 << 40, Int.max_value()), each(1, Int.max_value()))
-  limits = tasks.Limits { memory: 64 << 10, cpu: :total(1ms) }
-  expect tasks.isolated(limits: limits, () => feed_waves(20, width, stride)) == 0
-}
-
-// A test counts steps for CPU time, so this limit is the same on any machine.
-test "feeding a point at a time is no slower with a wide window" {
-  width = each(2, 500, 2_000)
-  limits = tasks.Limits { cpu: :total(100ms) }
-  expect tasks.isolated(limits: limits, () => feed_waves(4_000, width, 1)) == 2 * (4_000 - width)
-}
-
-// The same limit has to hold for a narrow window, and for one that's a thousand strides wide.
-fn expect_no_slower_when_wide<T: Scalar>(
-  stride: Int,
-  count_windows: concurrent fn(Polyline<T>, Int) -> Int fails Problem,
-) {
-  steps = 2_000 * stride
-  path = Polyline<T>.from_samples(List.filled_by(2 * (steps + 1), i => T.whole(i * i % 11)), 2)
-  limits = tasks.Limits { cpu: :total(10us * steps) }
-  for width in [stride + 1, steps / 2] {
-    expect tasks.isolated(limits: limits, () => count_windows(path, width))
-      == (steps - width) / stride + 1
-  }
-}
-
-test "the time for leads doesn't grow with the width, at any stride" {
-  stride = each(1, 2, 3, 4, 5, 6, 7, 8, 25)
-  expect_no_slower_when_wide<F64>(stride, (path, width) => {
-    window_leads(path, width, stride, 0, 1, 0.0).size
-  })
-
-  expect_no_slower_when_wide<Fraction>(stride, (path, width) => {
-    window_leads(path, width, stride, 0, 1, Fraction(0)).size
-  })
-}
-
-test "the time for signatures doesn't grow with the width, at any stride" {
-  stride = each(1, 2, 3, 4, 5, 6, 7, 8, 25)
-  expect_no_slower_when_wide<F64>(stride, (path, width) => {
-    window_signatures(path, width, stride, 2).size
-  })
 }

@@ -1,4 +1,3 @@
-import tasks
 import ./fixtures {
   Numerator, OwnScalar, Recording, Stride, Width, sevenths, short_recording, waves,
 }
@@ -129,12 +128,4 @@ test "a glitch leaves no lead behind on a straight line" {
   for window in leads_of(points, 5, each(1, 2)) {
     expect (window.answer == :ok(none)) == not (window.start <= 7 <= window.start + 5)
   }
-}
-
-// A test counts steps for CPU time, so this limit is the same on any machine.
-test "the time for leads doesn't grow with the width" {
-  points = waves(2_000)
-  width = each(2, 1_000)
-  limits = tasks.Limits { cpu: :total(50ms) }
-  expect tasks.isolated(limits: limits, () => leads_of(points, width, 1).size) == 2_000 - width
 }

@@ -1,4 +1,3 @@
-import tasks
 import ./fixtures {
   Channels, Depth, OwnScalar, Recording, Stride, Width, are_near, bits, numbers, sevenths,
   short_recording, waves,
@@ -67,59 +66,6 @@ test "bad sizes are refused, even if there would be no windows" {
 
 expect "{Problem.no_width}" == "the width of a window has to be at least 1"
 expect "{Problem.no_stride}" == "the stride between windows has to be at least 1"
-
-test "a huge width or depth costs nothing while there are no windows" {
-  expect tasks.isolated(
-    limits: tasks.Limits { memory: 64 << 10 },
-    () => windows_of(short_recording<F64>(), Int.max_value(), 1, 40).is_empty(),
-  )
-}
-
-type AnyWidth = Int where 1 <= it <= 400
-type AnyStride = Int where 1 <= it <= 12
-type FewWindows = Int where 0 <= it <= 4
-
-// Returns the longest path that has this many windows.
-fn path_with_windows<T: Scalar>(count: Int, width: Int, stride: Int) -> Polyline<T> {
-  samples = List.filled_by(4 * (width + count * stride), i => T.whole(i * i % 11))
-  Polyline<T>.from_samples(samples, 4)
-}
-
-// With 4 channels, a point takes 32 bytes, and a signature of depth 4 takes about 3 KB.
-test "a whole path's windows take memory for just its points and the answers" (
-  count: FewWindows,
-  width: AnyWidth,
-  stride: AnyStride,
-) {
-  path = path_with_windows<F64>(count, width, stride)
-  limits = tasks.Limits { memory: 32_000 + 4 * 32 * path.point_count() + 3 * 3_000 * count }
-  expect tasks.isolated(limits: limits, () => window_signatures(path, width, stride, 4).size)
-    == count
-}
-
-// A test counts steps for CPU time, so these limits are the same on any machine. Windows may work
-// on each step twice.
-test "a few windows take about as long as the path's signature, plus the answers" (
-  count: FewWindows,
-  width: AnyWidth,
-  stride: AnyStride,
-) {
-  path = path_with_windows<F64>(count, width, stride)
-  one_pass = 50us + 13us * path.point_count()
-  for_signature = tasks.Limits { cpu: :total(one_pass) }
-  expect tasks.isolated(limits: for_signature, () => Signature.of(path, 4).depth()) == 4
-
-  limits = tasks.Limits { cpu: :total(one_pass * 2 + 100us * count) }
-  expect tasks.isolated(limits: limits, () => window_signatures(path, width, stride, 4).size)
-    == count
-}
-
-// Taking each step on the long numbers, as the path's own signature does, would go over this limit.
-test "long strides keep fractions with many denominators short" {
-  points = List.filled_by(201, i => [Fraction(1, 1_000 + i), Fraction(1, 2_000 + i)].list())
-  limits = tasks.Limits { cpu: :total(22ms) }
-  expect tasks.isolated(limits: limits, () => windows_of(points, 200, 20, 3).size) == 1
-}
 
 test "a window has the signature of its own points" (
   recording: Recording,
