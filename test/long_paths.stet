@@ -2,10 +2,7 @@
 import math { pi, tau }
 import random
 import signatures { Fraction, Polyline, Scalar, Signature }
-
-fn check(holds: Bool, rule: Str) {
-  if not holds { panic("broken: {rule}") }
-}
+import ./checks { check }
 
 fn a_million_points_around_a_circle() {
   steps = 1_000_000

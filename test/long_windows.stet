@@ -2,19 +2,9 @@
 import signatures {
   Lead, Polyline, Problem, SlidingLeads, SlidingSignatures, Window, window_leads, window_signatures,
 }
+import ./checks { check, in_ten_seconds }
 
 const wide = 50_000
-
-fn check(holds: Bool, rule: Str) {
-  if not holds { panic("broken: {rule}") }
-}
-
-fn in_ten_seconds<R: Owned>(job: Str, work: fn() -> R fails Problem) -> R {
-  start = Clock.monotonic()
-  answer = work()
-  check(Clock.monotonic() - start < 10s, "{job} take under 10 seconds")
-  answer
-}
 
 fn one_at_a_time<A: Owned>(
   points: [List<F64>],

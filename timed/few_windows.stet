@@ -1,10 +1,7 @@
 // Checks the time and the memory of windows that are nearly as wide as their whole path.
 import signatures { Fraction, Polyline, Scalar, Signature, Window, window_signatures }
 import tasks
-
-fn check(holds: Bool, rule: Str) {
-  if not holds { panic("broken: {rule}") }
-}
+import ../test/checks { check }
 
 // A path from the origin, whose step i adds 1 to channel i mod `channels`.
 fn staircase<T: Scalar>(points: Int, channels: Int) -> Polyline<T> {

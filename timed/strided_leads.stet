@@ -1,10 +1,7 @@
 // Checks the time of wide windows' leads at strides above 1, on a recording of 200,001 points.
 import signatures { Lead, Polyline, Window, window_leads }
 import tasks
-
-fn check(holds: Bool, rule: Str) {
-  if not holds { panic("broken: {rule}") }
-}
+import ../test/checks { check }
 
 fn leads_in_a_second(path: Polyline<F64>, stride: Int) -> List<Window<Lead<F64>?>> {
   limits = tasks.Limits { cpu: :total(1s) }
