@@ -2,9 +2,10 @@
 
 import ./fraction { Fraction }
 import ./model { Points }
-import ./polyline { Polyline }
+import ./polyline { Lead, Polyline }
 import ./scalar { Scalar }
 import ./signature { Signature }
+import ./slide { Window }
 
 pub type Channels = Int where 1 <= it <= 3
 pub type Depth = Int where 1 <= it <= 4
@@ -38,6 +39,9 @@ pub fn jagged_points(count: Int, channels: Int) -> Points {
   List.filled_by(count, i => List.filled_by(channels, c => Fraction((i * i + c * i) % 7, 4)))
 }
 
+// As decimals these are on one line, but the floats that are nearest to them aren't.
+pub fn nearly_straight() -> List<List<F64>> { [[0.1, 0.3], [0.2, 0.6], [0.3, 0.9]] }
+
 pub fn to_floats(numbers: [Fraction]) -> List<F64> {
   numbers.map(x => x.to_float() else panic("a test's numbers are small"))
 }
@@ -48,6 +52,10 @@ pub fn exact_signature(points: Points, depth: Int) -> Signature<Fraction> {
 
 pub fn float_signature(points: [List<F64>], depth: Int) -> Signature<F64> {
   Signature.of(Polyline<F64>.new(points), depth)
+}
+
+pub fn whole_signature<T: Scalar>(points: [List<Int>], depth: Int) -> Signature<T> {
+  Signature.of(Polyline<T>.new(points.map(point => point.map(n => T.whole(n)))), depth)
 }
 
 // Reads a list such as "2, -3, 9/2", so that a test can show the terms that it expects in any
@@ -115,3 +123,12 @@ pub fn short_recording<T: Scalar>() -> List<List<T>> {
 pub fn wave_point(i: Int) -> List<F64> { [F64(i).sin(), F64(i * i).cos()] }
 
 pub fn waves(count: Int) -> List<List<F64>> { List.filled_by(count, i => wave_point(i)) }
+
+pub fn starts_and_terms<T: Scalar>(windows: [Window<Signature<T>>]) -> List<(Int, List<T>)> {
+  windows.map(window => (window.start, window.value().terms()))
+}
+
+// A window in which one of channels 0 and 1 leads the other.
+pub fn led_by<T: Scalar>(start: Int, leader: Int, take area: T) -> Window<Lead<T>?> {
+  Window { start, answer: :ok(Lead { leader, follower: 1 - leader, area }) }
+}

@@ -1,7 +1,7 @@
 import tasks
 import ./fixtures {
   Channels, Depth, Numerator, Steps, are_near, exact_signature, float_signature, jagged_points,
-  origin, to_floats, walk, whole_points,
+  numbers, origin, to_floats, walk, whole_points, whole_signature,
 }
 import ./fraction { Fraction }
 import ./model
@@ -11,6 +11,13 @@ test "the logarithm of right and then up is the Baker-Campbell-Hausdorff series"
   expect log.words()[2..]
     == [[0, 1], [0, 0, 1], [0, 1, 1], [0, 0, 0, 1], [0, 0, 1, 1], [0, 1, 1, 1]]
   expect "{log.terms}" == "[1, 1, 1/2, 1/12, 1/12, 0, 1/24, 0]"
+}
+
+test "the terms are those at the Lyndon words, and not coordinates for Lyndon brackets" {
+  log = whole_signature<Fraction>([[0, 0, 0], [1, 0, 0], [1, 1, 0], [1, 1, 1]], 3).log()
+  expect log.terms
+    == numbers<Fraction>("1, 1, 1, 1/2, 1/2, 1/2, 1/12, 1/12, 1/12, 1/3, -1/6, 1/12, 1/12, 1/12")
+  expect log.words()[9..11] == [[0, 1, 2], [0, 2, 1]]
 }
 
 test "a segment's logarithm is just its movement" {

@@ -1,5 +1,5 @@
 import math { tau }
-import ./fixtures { Steps, float_signature, walk, whole_points }
+import ./fixtures { Steps, float_signature, nearly_straight, numbers, walk, whole_points }
 import ./fraction { Fraction }
 import ./model
 
@@ -34,6 +34,16 @@ test "bad samples are refused with a reason" {
   expect Polyline<F64>.from_samples([1.0, 2.0, 3.0], 2) fails :uneven_point(1)
   expect Polyline<F64>.from_samples([1.0], Int.max_value()) fails :uneven_point(0)
 }
+
+test "an uneven point is reported before a NaN, even an earlier one" {
+  nan = F64.nan()
+  expect Polyline<F64>.new([[0.0, nan], [1.0]]) fails :uneven_point(1)
+  expect Polyline<F64>.from_samples([0.0, nan, 1.0], 2) fails :uneven_point(1)
+  expect Polyline<F64>.from_samples([0.0, 0.0, 1.0, nan], 2) fails :not_finite(1)
+}
+
+expect "{Problem.uneven_point(1)}" == "point 1 doesn't have one coordinate for each channel"
+expect "{Problem.not_finite(1)}" == "there's an infinity or a NaN at position 1"
 
 test "the channel that moves first leads" {
   corner = Polyline<F64>.new([[0.0, 0.0], [2.0, 0.0], [2.0, 3.0]])
@@ -154,6 +164,21 @@ test "an area within the noise gives no lead" {
   expect corner.lead(a, b, noise: 2.9)?.leader == 0
   expect corner.lead(a, b, noise: 3.0) is none
   expect corner.lead(a, b, noise: each(-1.0, F64.nan(), F64.infinity())) fails :bad_noise
+}
+
+test "decimals that only look collinear have a lead in floats, unless there's noise" {
+  path = Polyline<F64>.new(nearly_straight())
+  expect path.lead(0, 1) == Lead { leader: 0, follower: 1, area: 1.0.ldexp(-57) }
+  expect path.lead(0, 1, noise: 1e-15) is none
+
+  tenths = numbers<Fraction>("1/10, 3/10, 2/10, 6/10, 3/10, 9/10")
+  expect Polyline<Fraction>.from_samples(tenths, 2).lead(0, 1) is none
+}
+
+test "bad noise is reported before a missing channel, and the first channel before the second" {
+  path = Polyline<F64>.new(nearly_straight())
+  expect path.lead(0, 5, noise: -1.0) fails :bad_noise
+  expect path.lead(7, 5) fails :no_such_channel(7)
 }
 
 test "a channel that isn't there is refused" {

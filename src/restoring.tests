@@ -4,7 +4,7 @@ import sim
 import tasks
 import ./fixtures {
   Channels, Depth, Numerator, OwnScalar, Steps, bits, exact_signature, float_signature,
-  jagged_points, numbers, origin, own, to_floats, walk,
+  jagged_points, numbers, origin, own, to_floats, walk, whole_signature,
 }
 import ./fraction { Fraction }
 import ./model
@@ -15,10 +15,6 @@ import ./signature { LogSignature, Signature }
 
 fn restored<T: Scalar>(signature: Signature<T>) -> Signature<T> {
   Signature<T>.from_terms(signature.channels(), signature.depth(), signature.terms())
-}
-
-fn whole_signature<T: Scalar>(points: [List<Int>], depth: Int) -> Signature<T> {
-  Signature.of(Polyline<T>.new(points.map(point => point.map(n => T.whole(n)))), depth)
 }
 
 fn expect_a_restored_signature_to_be_ordinary<T: Scalar>() {

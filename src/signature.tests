@@ -1,6 +1,6 @@
 import ./fixtures {
-  Channels, Depth, Steps, are_near, exact_signature, float_signature, jagged_points, origin,
-  to_floats, walk, whole_points,
+  Channels, Depth, Steps, are_near, exact_signature, float_signature, jagged_points, numbers,
+  origin, to_floats, walk, whole_points, whole_signature,
 }
 import ./fraction { Fraction }
 import ./model
@@ -117,6 +117,18 @@ test "the order of a join matters" {
   right = float_signature([[0.0, 0.0], [1.0, 0.0]], 2)
   up = float_signature([[0.0, 0.0], [0.0, 1.0]], 2)
   expect right.join(up).term([0, 1]) == 1.0 and up.join(right).term([0, 1]) == 0.0
+}
+
+fn expect_any_beginning_to_be_undone<T: Scalar>() {
+  (right, up) = (whole_signature<T>([[0, 0], [2, 0]], 2), whole_signature<T>([[0, 0], [0, 3]], 2))
+  rest = right.without_beginning(up)
+  expect rest.terms() == numbers<T>("2, -3, 2, 0, -6, 9/2")
+  expect rest == whole_signature<T>([[0, 0], [0, -3], [2, -3]], 2)
+}
+
+test "removing a beginning that the path doesn't have undoes it, and then follows the path" {
+  expect_any_beginning_to_be_undone<F64>()
+  expect_any_beginning_to_be_undone<Fraction>()
 }
 
 test "the distance tells apart paths that have the same ends" {

@@ -1,7 +1,8 @@
 // Tests of feeding, for signatures and leads side by side.
 
 import ./fixtures {
-  OwnScalar, Recording, Stride, Width, bits, own, sevenths, short_recording, waves,
+  OwnScalar, Recording, Stride, Width, bits, led_by, numbers, own, sevenths, short_recording,
+  starts_and_terms, waves,
 }
 import ./fraction { Fraction }
 import ./polyline { Lead, Polyline }
@@ -83,6 +84,22 @@ test "a caller's scalar that rounds gives the same signatures whole as fed" {
   var sliding = SlidingSignatures<OwnScalar>.new(2, width, stride, 3)
   expect sliding.feed(points)
     == window_signatures(Polyline<OwnScalar>.new(points), width, stride, 3)
+}
+
+test "a job and its copy go on apart" {
+  points: List<List<F64>> = [[0.0, 0.0], [1.0, 0.0], [2.0, 0.0], [2.0, 3.0]]
+  var signatures = SlidingSignatures<F64>.new(2, 3, 1, 2)
+  var leads = SlidingLeads<F64>.new(2, 3, 1, 0, 1)
+  expect signatures.feed(points).size == 1 and leads.feed(points).size == 1
+
+  var other_signatures = copy signatures, other_leads = copy leads
+  expect starts_and_terms(other_signatures.feed([[0.0, 3.0]]))
+    == [(1, numbers<F64>("-1, 3, 1/2, 3, -6, 9/2"))]
+  expect other_leads.feed([[0.0, 3.0]]) == [led_by(1, 0, 4.5)]
+
+  expect starts_and_terms(signatures.feed([[5.0, 3.0]]))
+    == [(1, numbers<F64>("4, 3, 8, 3, 9, 9/2"))]
+  expect leads.feed([[5.0, 3.0]]) == [led_by(1, 1, 3.0)]
 }
 
 type PieceSize = Int where 0 <= it <= 7

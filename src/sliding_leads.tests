@@ -1,5 +1,6 @@
 import ./fixtures {
-  Numerator, OwnScalar, Recording, Stride, Width, sevenths, short_recording, waves,
+  Numerator, OwnScalar, Recording, Stride, Width, led_by, nearly_straight, sevenths,
+  short_recording, waves,
 }
 import ./fraction { Fraction }
 import ./window_model { cut_out }
@@ -11,10 +12,6 @@ fn leads_of<T: Scalar>(
   noise: T = T.whole(0),
 ) -> List<Window<Lead<T>?>> {
   window_leads(Polyline<T>.new(points), width, stride, 0, 1, noise)
-}
-
-fn led_by<T: Scalar>(start: Int, leader: Int, take area: T) -> Window<Lead<T>?> {
-  Window { start, answer: :ok(Lead { leader, follower: 1 - leader, area }) }
 }
 
 fn no_lead<T: Scalar>(start: Int) -> Window<Lead<T>?> { Window { start, answer: :ok(none) } }
@@ -52,6 +49,19 @@ test "bad settings are refused, even if there would be no windows" {
   expect_refusals<F64>()
   expect_refusals<Fraction>()
   expect leads_of(short_recording<F64>(), 6, 1, each(F64.nan(), F64.infinity())) fails :bad_noise
+}
+
+test "of several bad settings, the first in a fixed order is reported" {
+  path = Polyline<F64>.new(nearly_straight())
+  expect window_leads(path, 1, 1, 0, 5, -1.0) fails :bad_noise
+  expect window_leads(path, 1, 1, 7, 5, 0.0) fails :no_such_channel(7)
+
+  // Each line mends one more of the width, the stride, the channels and the noise.
+  expect SlidingLeads<F64>.new(0, 0, 0, 0, 5, -1.0) fails :no_width
+  expect SlidingLeads<F64>.new(0, 1, 0, 0, 5, -1.0) fails :no_stride
+  expect SlidingLeads<F64>.new(0, 1, 1, 0, 5, -1.0) fails :no_channels
+  expect SlidingLeads<F64>.new(2, 1, 1, 0, 5, -1.0) fails :bad_noise
+  expect SlidingLeads<F64>.new(2, 1, 1, 0, 5, 0.0) fails :no_such_channel(5)
 }
 
 test "a huge point spoils no lead whose area fits" {

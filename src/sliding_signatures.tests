@@ -1,6 +1,6 @@
 import ./fixtures {
   Channels, Depth, OwnScalar, Recording, Stride, Width, are_near, bits, numbers, sevenths,
-  short_recording, waves,
+  short_recording, starts_and_terms, waves,
 }
 import ./fraction { Fraction }
 import ./window_model { cut_out }
@@ -12,10 +12,6 @@ fn windows_of<T: Scalar>(
   depth: Int = 2,
 ) -> List<Window<Signature<T>>> {
   window_signatures(Polyline<T>.new(points), width, stride, depth)
-}
-
-fn starts_and_terms<T: Scalar>(windows: [Window<Signature<T>>]) -> List<(Int, List<T>)> {
-  windows.map(window => (window.start, window.value().terms()))
 }
 
 fn expect_the_short_recording_by_hand<T: Scalar>() {
