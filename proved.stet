@@ -5,7 +5,7 @@ import ./src/fraction { Fraction, Ratio, dot_ratio, product, ratio_of }
 import ./src/polyline { Lead, Polyline, lead_for, shoelace_factors }
 import ./src/scalar { Scalar }
 import ./src/signature { Signature }
-import ./src/tensor
+import ./src/sizes
 
 // With fractions, the signed area is exactly the shoelace sum.
 pub fn exact_area(path: Polyline<Fraction>, x: Int, y: Int) -> Fraction {
@@ -69,7 +69,7 @@ pub fn float_lead(path: Polyline<F64>, a: Int, b: Int, noise: F64) -> Lead<F64>?
 
 // A float signature's own terms are never refused, and each comes back to the last bit.
 pub fn float_restored(original: Signature<F64>) -> Signature<F64> {
-  proved require tensor.is_possible(original.channels(), original.depth())
+  proved require sizes.is_possible(original.channels(), original.depth())
 
   claim succeeds and result.channels() == original.channels() and result.depth() == original.depth()
   claim if succeeds and result.terms() returns terms { identical(terms, original.terms()) }

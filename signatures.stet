@@ -8,10 +8,10 @@ import ./src/problem
 import ./src/rational
 import ./src/scalar
 import ./src/signature
+import ./src/sizes
 import ./src/slide
 import ./src/sliding_leads
 import ./src/sliding_signatures
-import ./src/tensor
 
 pub type Polyline<T: Scalar> = polyline.Polyline<T>
 pub type Signature<T: Scalar> = signature.Signature<T>
@@ -31,10 +31,10 @@ pub type Rational = rational.Rational
 // Returns how many terms a signature has. That grows quickly with the depth, so check it first if
 // the sizes come from outside.
 pub fn term_count(channels: Int, depth: Int) -> Size fails Problem {
-  claim succeeds == tensor.is_possible(channels, depth)
-  claim if succeeds { result == tensor.word_count(channels, depth) }
+  claim succeeds == sizes.is_possible(channels, depth)
+  claim if succeeds { result == sizes.word_count(channels, depth) }
 
-  tensor.term_count(channels, depth)
+  sizes.term_count(channels, depth)
 }
 
 // Returns the signature of each whole window of a path, in order. Windows start at point 0 and at
@@ -45,7 +45,7 @@ pub fn window_signatures<T: Scalar>(
   stride: Int,
   depth: Int,
 ) -> List<Window<Signature<T>>> fails Problem {
-  claim succeeds == (width >= 1 and stride >= 1 and tensor.is_possible(path.channels, depth))
+  claim succeeds == (width >= 1 and stride >= 1 and sizes.is_possible(path.channels, depth))
   claim if succeeds {
     identical(result, sliding_signatures.window_signatures(path, width, stride, depth))
   }

@@ -10,7 +10,8 @@ import ./problem { Problem }
 import ./rational { Rational }
 import ./series { Step, backward, step_from, steps_between }
 import ./signature { Signature }
-import ./tensor { Tensor, is_possible }
+import ./sizes { is_possible }
+import ./tensor { Tensor }
 import ./words { is_word }
 
 pub type Point = List<Fraction>
@@ -216,7 +217,7 @@ pub fn window_is_its_own_path(
   samples = path.samples[start * channels..(start + width + 1) * channels]
   own = Signature.of(Polyline<Fraction>.from_samples(samples, channels), depth)
   found = window.value()
-  proof are_equal(found, own, steps_between(tensor.points_in(samples, channels)))
+  proof are_equal(found, own, steps_between(series.points_in(samples, channels)))
   window.start == start and found == own
 }
 

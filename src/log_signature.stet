@@ -34,7 +34,7 @@ pub fn LogSignature.new(channels: Int, depth: Int, take terms: List<T>) -> LogSi
     result.channels == channels and result.depth == depth and identical(result.terms, terms)
   }
 
-  _ = tensor.term_count(channels, depth)
+  _ = sizes.term_count(channels, depth)
   expected = lyndon.count(channels, depth)
   if terms.size != expected { fail :expected_terms(expected) }
   if terms.find_where(x => not x.is_real()) is some(at) { fail :not_finite(at) }

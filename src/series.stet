@@ -7,6 +7,7 @@ import ./rational {
   Rational, commutes, distributes, divides, divisor_comes_out, factors_swap, products_regroup,
   sums_interleave, whole, zero_and_one,
 }
+import ./scalar { Scalar }
 
 pub type Step = List<Rational>
 
@@ -39,6 +40,22 @@ pub spec fn bracket(steps: [Step], word: [Int], n: Int) -> Rational {
 
 pub spec fn along(step: Step, channel: Int) -> Rational {
   if 0 <= channel < step.size { step[channel] } else { whole(0) }
+}
+
+// Returns the points of an interleaved recording.
+pub spec fn points_in<T: Scalar>(samples: [T], channels: Int) -> [List<Rational>] {
+  opaque
+
+  require channels >= 1
+
+  claim result.size == samples.size / channels
+  claim every i in 0..result.size { result[i].size == channels }
+  claim every i in 0..result.size {
+    every c in 0..channels { result[i][c] == samples[i * channels + c].exact() }
+  }
+
+  range_list(0, samples.size / channels)
+    .map(i => range_list(0, channels).map(c => samples[i * channels + c].exact()))
 }
 
 // Returns the steps from each point to the next.

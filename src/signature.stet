@@ -5,8 +5,9 @@ import ./polyline { Polyline }
 import ./problem { Problem, max_float_exp_depth }
 import ./rational { Rational }
 import ./scalar { Scalar }
-import ./series { steps_between }
-import ./tensor { Tensor, is_possible, points_in }
+import ./series { points_in, steps_between }
+import ./sizes { is_possible }
+import ./tensor { Tensor }
 
 // The iterated integrals of a path, up to some depth. It has one term for each word, which is a
 // list of 1 to `depth` channels.
@@ -48,7 +49,7 @@ pub fn Signature.of(path: Polyline<T>, depth: Int) -> Signature<T> fails Problem
 // off.
 pub fn Signature.from_terms(channels: Int, depth: Int, terms: [T]) -> Signature<T> fails Problem {
   spec is_well_formed = is_possible(channels, depth)
-    and terms.size == tensor.word_count(channels, depth)
+    and terms.size == sizes.word_count(channels, depth)
     and terms.all(x => x.is_real())
 
   claim if not is_well_formed { fails }
@@ -62,7 +63,7 @@ pub fn Signature.from_terms(channels: Int, depth: Int, terms: [T]) -> Signature<
 
   claim if succeeds { identical(result.tensor.levels[0], [T.whole(1)]) }
 
-  expected = tensor.term_count(channels, depth)
+  expected = sizes.term_count(channels, depth)
   if terms.size != expected { fail :expected_signature_terms(expected) }
   if terms.find_where(x => not x.is_real()) is some(at) { fail :not_finite(at) }
 

@@ -72,7 +72,7 @@ test "an impossible size is refused before anything is allocated" {
 }
 
 test "the count of terms is known in advance" (channels: Channels, depth: Depth) {
-  expect tensor.term_count(channels, depth) == model.all_words(channels, depth).size
+  expect sizes.term_count(channels, depth) == model.all_words(channels, depth).size
 }
 
 test "floats that overflow are refused" {

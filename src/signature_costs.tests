@@ -6,7 +6,7 @@ import ./polyline { Polyline }
 import ./problem { Problem }
 import ./scalar { Scalar }
 import ./signature { LogSignature, Signature }
-import ./tensor
+import ./sizes
 
 test "rebuilding a signature of one megabyte doesn't take dozens" {
   log = Signature<OwnScalar>.identity(2, 16).log()
@@ -20,7 +20,7 @@ fn drift_in_little_memory<T: Scalar>(
   depth: Int,
   rebuild: fn(LogSignature<T>, Signature<T>) -> Signature<T> fails Problem,
 ) -> T {
-  limits = tasks.Limits { memory: 128 * tensor.term_count(channels, depth) }
+  limits = tasks.Limits { memory: 128 * sizes.term_count(channels, depth) }
   samples = List.filled_by(3 * channels, i => T.whole(i * i % 7).over(8))
   tasks.isolated(limits: limits, () => {
     signature = Signature.of(Polyline<T>.from_samples(samples, channels), depth)

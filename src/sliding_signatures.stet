@@ -15,10 +15,11 @@ part proofs/sliding_signatures
 import ./polyline { Polyline }
 import ./problem { Problem }
 import ./scalar { Scalar }
-import ./series { Step, steps_between }
+import ./series { Step, points_in, steps_between }
 import ./signature { Signature }
+import ./sizes { is_possible }
 import ./slide { Answer, Slide, Window, window_count }
-import ./tensor { Tensor, is_possible, points_in }
+import ./tensor { Tensor }
 
 // Returns the signature of each whole window of a path.
 pub fn window_signatures<T: Scalar>(
@@ -112,7 +113,7 @@ pub fn SlidingSignatures.new(
   }
 
   slide = Slide<T>.new(channels, width, stride)
-  _ = tensor.term_count(channels, depth)
+  _ = sizes.term_count(channels, depth)
   SlidingSignatures { slide, depth, parts: Parts {} }
 }
 

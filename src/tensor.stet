@@ -9,7 +9,8 @@ part proofs/tensor
 import ./problem { Problem }
 import ./rational { Rational }
 import ./scalar { Scalar }
-import ./series { Step, along, bracket, steps_between }
+import ./series { Step, along, bracket, points_in, steps_between }
+import ./sizes { is_possible, term_count, word_count }
 import ./words { is_word, mirror_of, position_of, word_at }
 
 pub type Tensor<T: Scalar> { pub readonly channels: Int, pub readonly levels: List<List<T>> }
@@ -44,56 +45,6 @@ pub spec fn has_brackets<T: Scalar>(
   }
 }
 
-// Returns the points of an interleaved recording.
-pub spec fn points_in<T: Scalar>(samples: [T], channels: Int) -> [List<Rational>] {
-  opaque
-
-  require channels >= 1
-
-  claim result.size == samples.size / channels
-  claim every i in 0..result.size { result[i].size == channels }
-  claim every i in 0..result.size {
-    every c in 0..channels { result[i][c] == samples[i * channels + c].exact() }
-  }
-
-  range_list(0, samples.size / channels)
-    .map(i => range_list(0, channels).map(c => samples[i * channels + c].exact()))
-}
-
-// The number of words that have 1 to `depth` letters.
-pub spec fn word_count(channels: Int, depth: Int) -> Int {
-  if depth <= 0 { 0 } else { word_count(channels, depth - 1) + channels.power(depth) }
-}
-
-// Whether a signature can have these sizes.
-pub spec fn is_possible(channels: Int, depth: Int) -> Bool {
-  channels >= 1 and depth >= 1 and word_count(channels, depth) < Size.max_items()
-}
-
-// Returns how many terms a signature has, which is channels + channels^2 + … + channels^depth.
-pub fn term_count(channels: Int, depth: Int) -> Size fails Problem {
-  claim succeeds == is_possible(channels, depth)
-  claim if succeeds { result == word_count(channels, depth) }
-
-  if channels < 1 { fail :no_channels }
-  if depth < 1 { fail :no_depth }
-  proof word_count_grows(channels, 0, depth)
-  if depth >= Size.max_items() { fail :too_many_terms }
-  if channels == 1 { return depth }
-
-  var count = 0
-  for done in 0..depth {
-    invariant count == word_count(channels, done) and count < Size.max_items()
-
-    proof word_count_step(channels, done)
-    proof word_count_grows(channels, done + 1, depth)
-    count = (count + 1).checked_mul(channels) else fail :too_many_terms
-    if count >= Size.max_items() { fail :too_many_terms }
-  }
-
-  count
-}
-
 // Returns the tensor whose empty word has the term 1, and whose other terms are 0.
 pub fn Tensor.one(channels: Int, depth: Int) -> Tensor<T> fails Problem {
   claim succeeds == is_possible(channels, depth)
@@ -125,7 +76,7 @@ pub fn Tensor.from_terms(channels: Int, depth: Int, terms: [T]) -> Tensor<T> {
       levels.all(level => level.all(x => x.is_real()))
     }
 
-    proof word_count_grows(channels, k, depth)
+    proof sizes.word_count_grows(channels, k, depth)
     end = start + channels.pow(k)
     levels.push(copy terms[start..end])
     start = end

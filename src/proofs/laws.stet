@@ -14,7 +14,7 @@ spec fn steps_of(points: [Point]) -> [Step] {
 }
 
 proof fn keeps_points(path: Polyline<Fraction>, points: [Point]) {
-  spec found = tensor.points_in(path.samples, path.channels)
+  spec found = series.points_in(path.samples, path.channels)
 
   require path.has_points(points)
 

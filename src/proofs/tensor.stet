@@ -1,18 +1,5 @@
 part of tensor
 
-proof fn word_count_step(channels: Int, depth: Int) {
-  require depth >= 0
-
-  claim word_count(channels, depth + 1) == (word_count(channels, depth) + 1) * channels
-}
-
-proof fn word_count_grows(channels: Int, low: Int, high: Int) {
-  require channels >= 1, 0 <= low <= high
-
-  claim word_count(channels, high) >= word_count(channels, low) + high - low
-  claim if channels == 1 { word_count(channels, high) == high }
-}
-
 // Whether the first `done` terms are base[uv] + left[u] * right[v].
 spec fn is_outer_sum<T: Scalar>(out: [T], base: [T], left: [T], right: [T], done: Int) -> Bool {
   out.size == left.size * right.size
