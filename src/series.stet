@@ -12,7 +12,7 @@ import ./scalar { Scalar }
 pub type Step = List<Rational>
 
 // Returns a word's term in the signature of the path that takes these steps.
-pub spec fn term(steps: [Step], word: [Int]) -> Rational { bracket(steps, word, 1) }
+pub spec fn term(steps: [Step], word: [Int]) -> Rational { horner_sum(steps, word, 1) }
 
 spec data Word { letters: List<Int> }
 
@@ -24,9 +24,9 @@ pub spec fn are_alike(a: [Step], b: [Step]) -> Bool {
 }
 
 // A step v has the signature exp(v). So if the later steps have the signature S, the term of the
-// word abc is S[abc] + v[a]/1 (S[bc] + v[b]/2 (S[c] + v[c]/3)). This is the bracket there that
-// divides by n.
-pub spec fn bracket(steps: [Step], word: [Int], n: Int) -> Rational {
+// word abc is S[abc] + v[a]/1 (S[bc] + v[b]/2 (S[c] + v[c]/3)). That's Horner's rule, and this is
+// the partial sum there that divides by n.
+pub spec fn horner_sum(steps: [Step], word: [Int], n: Int) -> Rational {
   opaque
 
   require n >= 1
@@ -34,8 +34,8 @@ pub spec fn bracket(steps: [Step], word: [Int], n: Int) -> Rational {
 
   if word.size == 0 { return whole(1) }
   if steps.size == 0 { return whole(0) }
-  bracket(steps[1..], word, 1)
-    .plus(along(steps[0], word[0]).over(n).times(bracket(steps, word[1..], n + 1)))
+  horner_sum(steps[1..], word, 1)
+    .plus(along(steps[0], word[0]).over(n).times(horner_sum(steps, word[1..], n + 1)))
 }
 
 pub spec fn along(step: Step, channel: Int) -> Rational {

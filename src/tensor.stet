@@ -10,7 +10,7 @@ part tensor/prepend, tensor/logarithm, tensor/dynkin, proofs/tensor
 import ./problem { Problem }
 import ./rational { Rational }
 import ./scalar { Scalar }
-import ./series { Step, along, bracket, points_in, steps_between }
+import ./series { Step, along, horner_sum, points_in, steps_between }
 import ./sizes { is_possible, term_count, word_count }
 import ./words { is_word, mirror_of, position_of, word_at }
 
@@ -24,11 +24,11 @@ spec fn has_level_sizes<T: Scalar>(levels: [List<T>], channels: Int) -> Bool {
 // Whether each term is that of the path which takes these steps. Unless T is exact, this and the
 // other spec functions that compare terms say nothing about their values.
 pub spec fn Tensor.is_signature_of(self, steps: [Step]) -> Bool {
-  every k in 0..@levels.size { has_brackets(@levels[k], k, @channels, steps, 1) }
+  every k in 0..@levels.size { has_horner_sums(@levels[k], k, @channels, steps, 1) }
 }
 
-// Whether this is a level for words of `length` letters, and has each one's `bracket`.
-pub spec fn has_brackets<T: Scalar>(
+// Whether this is a level for words of `length` letters, and has each one's `horner_sum`.
+pub spec fn has_horner_sums<T: Scalar>(
   level: [T],
   length: Int,
   channels: Int,
@@ -41,7 +41,7 @@ pub spec fn has_brackets<T: Scalar>(
 
   channels >= 1 and n >= 1 and level.size == channels.power(length) and every position, x in level {
     if T.is_exact() {
-      x.exact() == bracket(steps, word_at(position, length, channels), n)
+      x.exact() == horner_sum(steps, word_at(position, length, channels), n)
     }
   }
 }
@@ -54,7 +54,7 @@ pub fn Tensor.one(channels: Int, depth: Int) -> Tensor<T> fails Problem {
 
   _ = term_count(channels, depth)
   levels = List.filled_by(depth + 1, k => List.filled(channels.pow(k), T.whole(Int(k == 0))))
-  prove every k in 0..depth + 1 { has_brackets(levels[k], k, channels, [], 1) }
+  prove every k in 0..depth + 1 { has_horner_sums(levels[k], k, channels, [], 1) }
   Tensor { channels, levels }
 }
 

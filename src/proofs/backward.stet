@@ -137,7 +137,7 @@ pub proof fn segment_ends(v: Step, word: [Int], n: Int) {
   require n >= 1, word.size > 0
   decreases word.size
 
-  claim bracket([v], word, n) == last.times(bracket([v], word[..word.size - 1], n))
+  claim horner_sum([v], word, n) == last.times(horner_sum([v], word[..word.size - 1], n))
 
   shorter = word[..word.size - 1]
   segment_opens(v, word, n)
@@ -145,7 +145,7 @@ pub proof fn segment_ends(v: Step, word: [Int], n: Int) {
 
   segment_ends(v, word[1..], n + 1)
   segment_opens(v, shorter, n)
-  factors_swap(along(v, word[0]).over(n), last, bracket([v], shorter[1..], n + 1))
+  factors_swap(along(v, word[0]).over(n), last, horner_sum([v], shorter[1..], n + 1))
 }
 
 proof fn signs_multiply(x: Rational, m: Int, y: Rational, n: Int) {

@@ -37,8 +37,8 @@ proof fn are_equal(a: Signature<Fraction>, b: Signature<Fraction>, steps: [Step]
 }
 
 proof fn levels_are_equal(a: [Fraction], b: [Fraction], k: Int, channels: Int, steps: [Step]) {
-  require tensor.has_brackets(a, k, channels, steps, 1),
-    tensor.has_brackets(b, k, channels, steps, 1)
+  require tensor.has_horner_sums(a, k, channels, steps, 1),
+    tensor.has_horner_sums(b, k, channels, steps, 1)
 
   claim a == b
 

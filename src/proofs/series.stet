@@ -4,22 +4,22 @@ part of series
 pub proof fn opens(steps: [Step], word: [Int], n: Int) {
   require n >= 1
 
-  claim if word.size == 0 { bracket(steps, word, n) == whole(1) }
-  claim if word.size > 0 and steps.size == 0 { bracket(steps, word, n) == whole(0) }
+  claim if word.size == 0 { horner_sum(steps, word, n) == whole(1) }
+  claim if word.size > 0 and steps.size == 0 { horner_sum(steps, word, n) == whole(0) }
   claim if word.size > 0 and steps.size > 0 {
-    bracket(steps, word, n) == term(steps[1..], word)
-      .plus(along(steps[0], word[0]).over(n).times(bracket(steps, word[1..], n + 1)))
+    horner_sum(steps, word, n) == term(steps[1..], word)
+      .plus(along(steps[0], word[0]).over(n).times(horner_sum(steps, word[1..], n + 1)))
   }
 }
 
-// The sum, over the first `cuts` ways to cut the word in two, of the first part's bracket in one
-// path times the second part's term in the next.
+// The sum, over the first `cuts` ways to cut the word in two, of the first part's Horner sum in
+// one path times the second part's term in the next.
 pub spec fn cut_sum(first: [Step], second: [Step], word: [Int], n: Int, cuts: Int) -> Rational {
   require n >= 1, cuts <= word.size + 1
 
   if cuts <= 0 { return whole(0) }
   cut_sum(first, second, word, n, cuts - 1)
-    .plus(bracket(first, word[..cuts - 1], n).times(term(second, word[cuts - 1..])))
+    .plus(horner_sum(first, word[..cuts - 1], n).times(term(second, word[cuts - 1..])))
 }
 
 // Chen's identity, which for n = 1 says that joined paths have the product of their signatures.
@@ -27,7 +27,7 @@ pub proof fn chen(first: [Step], second: [Step], word: [Int], n: Int) {
   require n == 1 or (n > 1 and first.size > 0)
   decreases first.size + word.size
 
-  claim bracket(first + second, word, n) == cut_sum(first, second, word, n, word.size + 1)
+  claim horner_sum(first + second, word, n) == cut_sum(first, second, word, n, word.size + 1)
 
   if first.size == 0 or word.size == 0 {
     only_first_cut_counts(first, second, word, n, word.size + 1)
@@ -49,7 +49,7 @@ proof fn only_first_cut_counts(first: [Step], second: [Step], word: [Int], n: In
   if cuts > 1 { only_first_cut_counts(first, second, word, n, cuts - 1) }
 }
 
-// The sum obeys the rule that defines a bracket.
+// The sum obeys the rule that defines `horner_sum`.
 proof fn cut_sum_opens(first: [Step], second: [Step], word: [Int], n: Int, cuts: Int) {
   spec share = along(first[0], word[0]).over(n)
 
@@ -67,7 +67,7 @@ proof fn cut_sum_opens(first: [Step], second: [Step], word: [Int], n: Int, cuts:
   cut = cuts - 1
   cut_sum_opens(first, second, word, n, cut)
   outer = term(first[1..], word[..cut])
-  inner = bracket(first, word[..cut][1..], n + 1)
+  inner = horner_sum(first, word[..cut][1..], n + 1)
   later = term(second, word[cut..])
   outer_sum = cut_sum(first[1..], second, word, 1, cut)
   inner_sum = cut_sum(first, second, word[1..], n + 1, cut - 1)

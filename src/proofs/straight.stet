@@ -42,17 +42,18 @@ proof fn terms_merge(a: Step, b: Step, c: Step, word: [Int]) {
 proof fn segment_opens(v: Step, word: [Int], n: Int) {
   require n >= 1, word.size > 0
 
-  claim bracket([v], word, n) == along(v, word[0]).over(n).times(bracket([v], word[1..], n + 1))
+  claim horner_sum([v], word, n)
+    == along(v, word[0]).over(n).times(horner_sum([v], word[1..], n + 1))
 
-  zero_and_one(along(v, word[0]).over(n).times(bracket([v], word[1..], n + 1)))
+  zero_and_one(along(v, word[0]).over(n).times(horner_sum([v], word[1..], n + 1)))
 }
 
 proof fn segment_peels(v: Step, word: [Int], n: Int) {
   require n >= 1, word.size > 0
   decreases word.size
 
-  claim whole(word.size + n - 1).times(bracket([v], word, n))
-    == along(v, word[0]).times(bracket([v], word[1..], n))
+  claim whole(word.size + n - 1).times(horner_sum([v], word, n))
+    == along(v, word[0]).times(horner_sum([v], word[1..], n))
 
   first = along(v, word[0])
   segment_opens(v, word, n)
@@ -65,31 +66,31 @@ proof fn segment_peels(v: Step, word: [Int], n: Int) {
   second = along(v, word[1])
   segment_peels(v, word[1..], n + 1)
   segment_opens(v, word[1..], n)
-  factors_swap(whole(word.size + n - 1), first.over(n), bracket([v], word[1..], n + 1))
-  shares_swap(first, second, first, second, n, bracket([v], word[1..][1..], n + 1))
+  factors_swap(whole(word.size + n - 1), first.over(n), horner_sum([v], word[1..], n + 1))
+  shares_swap(first, second, first, second, n, horner_sum([v], word[1..][1..], n + 1))
 }
 
 proof fn pair_peels(a: Step, b: Step, c: Step, word: [Int], n: Int) {
   require is_straight(a, b, c), n >= 1, word.size > 0
   decreases word.size
 
-  claim whole(word.size + n - 1).times(bracket([a, b], word, n))
+  claim whole(word.size + n - 1).times(horner_sum([a, b], word, n))
     == whole(n - 1)
       .times(term([b], word))
-      .plus(along(c, word[0]).times(bracket([a, b], word[1..], n)))
+      .plus(along(c, word[0]).times(horner_sum([a, b], word[1..], n)))
 
   rest = word[1..]
   (a0, b0, c0) = (along(a, word[0]), along(b, word[0]), along(c, word[0]))
-  (weight, inner) = (whole(word.size + n - 1), bracket([a, b], rest, n + 1))
+  (weight, inner) = (whole(word.size + n - 1), horner_sum([a, b], rest, n + 1))
   opens([a, b], rest, n)
 
   // What the first letter's share multiplies is known for the shorter word.
-  deeper = if rest.size == 0 { whole(0) } else { bracket([a, b], rest[1..], n + 1) }
+  deeper = if rest.size == 0 { whole(0) } else { horner_sum([a, b], rest[1..], n + 1) }
   letter = if rest.size == 0 { 0 } else { rest[0] }
   (a1, c1) = (along(a, letter), along(c, letter))
   (own, tail) = (term([b], rest), a1.over(n).times(deeper))
   prove weight.times(inner) == whole(n).times(own).plus(c1.times(deeper))
-      and bracket([a, b], rest, n) == own.plus(tail) by {
+      and horner_sum([a, b], rest, n) == own.plus(tail) by {
     if rest.size > 0 {
       pair_peels(a, b, c, rest, n + 1)
     } else {

@@ -31,12 +31,12 @@ proof fn level_0_is_fixed<T: Scalar>(
   others: [Step],
   n: Int,
 ) {
-  require has_brackets(level, 0, channels, steps, 1), n >= 1
+  require has_horner_sums(level, 0, channels, steps, 1), n >= 1
 
-  claim has_brackets(level, 0, channels, others, n)
+  claim has_horner_sums(level, 0, channels, others, n)
 }
 
-proof fn next_bracket<T: Scalar>(
+proof fn next_horner_sum<T: Scalar>(
   out: [T],
   base: [T],
   share: [T],
@@ -48,15 +48,15 @@ proof fn next_bracket<T: Scalar>(
   spec channels = share.size
 
   require length >= 1, n >= 1, steps.size > 0, every c, x in share { is_share(x, steps[0], c, n) }
-  require has_brackets(base, length, channels, steps[1..], 1)
-  require has_brackets(inner, length - 1, channels, steps, n + 1)
+  require has_horner_sums(base, length, channels, steps[1..], 1)
+  require has_horner_sums(inner, length - 1, channels, steps, n + 1)
   require is_outer_sum(out, base, share, inner, out.size)
 
-  claim has_brackets(out, length, channels, steps, n)
+  claim has_horner_sums(out, length, channels, steps, n)
 
   if not T.is_exact() { return }
   prove every at in 0..out.size {
-    out[at].exact() == bracket(steps, word_at(at, length, channels), n)
+    out[at].exact() == horner_sum(steps, word_at(at, length, channels), n)
   } by {
     words.cuts_by_division(at, length, 1, channels)
     prove word_at(at / inner.size, 1, channels) == [at / inner.size]
@@ -113,11 +113,11 @@ pub proof fn product_joins<T: Scalar>(
   claim product.is_signature_of(first + second)
 
   prove every k, level in product.levels {
-    has_brackets(level, k, left.channels, first + second, 1)
+    has_horner_sums(level, k, left.channels, first + second, 1)
   } by {
     if T.is_exact() {
       prove every at, x in level {
-        x.exact() == bracket(first + second, word_at(at, k, left.channels), 1)
+        x.exact() == horner_sum(first + second, word_at(at, k, left.channels), 1)
       } by {
         product_is_cut_sum(left, right, first, second, k, at, k + 1)
         series.chen(first, second, word_at(at, k, left.channels), 1)
@@ -177,9 +177,9 @@ pub proof fn antipode_reverses<T: Scalar>(
 
   claim antipode.is_signature_of(back)
 
-  prove every k, level in antipode.levels { has_brackets(level, k, channels, back, 1) } by {
+  prove every k, level in antipode.levels { has_horner_sums(level, k, channels, back, 1) } by {
     if T.is_exact() {
-      prove every at, x in level { x.exact() == bracket(back, word_at(at, k, channels), 1) } by {
+      prove every at, x in level { x.exact() == horner_sum(back, word_at(at, k, channels), 1) } by {
         series.backward_mirrors(steps, word_at(at, k, channels))
       }
     }

@@ -2,8 +2,8 @@
 
 part of tensor
 
-// Returns the logarithm of a tensor 1 + x, which is x (1 + x (-1/2 + x (1/3 + …))). A bracket is
-// only worked out to the depth that can reach the result.
+// Returns the logarithm of a tensor 1 + x, which is x (1 + x (-1/2 + x (1/3 + …))). A partial sum
+// is only worked out to the depth that can reach the result.
 pub fn Tensor.log(self) -> Tensor<T> {
   claim result.has_shape_of(self)
 

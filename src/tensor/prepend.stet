@@ -19,14 +19,14 @@ pub simd fn Tensor.prepend_path(edit self, samples: [T], later: ProofOnly<List<S
   channels = @channels
   depth = @depth()
 
-  // shares[n] is v/(n + 1), and partial[j] is the bracket above that begins with S[j].
+  // shares[n] is v/(n + 1), and partial[j] is the partial sum above that begins with S[j].
   var shares = List.filled(depth, List.filled(channels, T.whole(0)))
   var partial = copy @levels[..depth]
 
   for point in reverse 1..samples.size / channels {
     // The levels hold the signature of the steps that are done.
     invariant every k in 0..depth + 1 {
-      has_brackets(@levels[k], k, channels, steps[point - 1..], 1)
+      has_horner_sums(@levels[k], k, channels, steps[point - 1..], 1)
     }
 
     set_shares(edit shares, samples, point, channels)
@@ -66,29 +66,39 @@ inline fn prepend_step<T: Scalar>(
   steps: ProofOnly<List<Step>>,
 ) {
   proved require steps.size > 0, are_shares(shares, steps[0], channels, channels)
-  proved require partial.size > 0, has_brackets(partial[0], 0, channels, [], 1), levels.size > 0
-  proved require every k in 0..levels.size { has_brackets(levels[k], k, channels, steps[1..], 1) }
+  proved require partial.size > 0, has_horner_sums(partial[0], 0, channels, [], 1), levels.size > 0
+  proved require every k in 0..levels.size {
+    has_horner_sums(levels[k], k, channels, steps[1..], 1)
+  }
 
   claim identical(partial[0], old partial[0])
-  claim every k in 0..levels.size { has_brackets(levels[k], k, channels, steps, 1) }
+  claim every k in 0..levels.size { has_horner_sums(levels[k], k, channels, steps, 1) }
 
   // Each level is worked out from the old values of those below it, so the top one goes first.
   for k in reverse 1..levels.size {
     // The levels below k don't have the new step yet, and the rest do.
-    invariant every j in 0..k { has_brackets(levels[j], j, channels, steps[1..], 1) }
-    invariant every j in k..levels.size { has_brackets(levels[j], j, channels, steps, 1) }
+    invariant every j in 0..k { has_horner_sums(levels[j], j, channels, steps[1..], 1) }
+    invariant every j in k..levels.size { has_horner_sums(levels[j], j, channels, steps, 1) }
 
     proof level_0_is_fixed(partial[0], channels, [], steps, k + 1)
     for j in 1..k {
-      invariant has_brackets(partial[j - 1], j - 1, channels, steps, k - j + 2)
+      invariant has_horner_sums(partial[j - 1], j - 1, channels, steps, k - j + 2)
 
       set_outer(edit partial[j], levels[j], shares[k - j], partial[j - 1])
-      proof next_bracket(partial[j], levels[j], shares[k - j], partial[j - 1], j, steps, k - j + 1)
+      proof next_horner_sum(
+        partial[j],
+        levels[j],
+        shares[k - j],
+        partial[j - 1],
+        j,
+        steps,
+        k - j + 1,
+      )
     }
 
     spec before = levels[k]
     add_outer(edit levels[k], shares[0], partial[k - 1])
-    proof next_bracket(levels[k], before, shares[0], partial[k - 1], k, steps, 1)
+    proof next_horner_sum(levels[k], before, shares[0], partial[k - 1], k, steps, 1)
   }
 
   proof level_0_is_fixed(levels[0], channels, steps[1..], steps, 1)
