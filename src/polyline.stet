@@ -15,9 +15,7 @@ pub fn Polyline.new(points: [List<T>]) -> Polyline<T> fails Problem {
   }
 
   first = points.first() else fail :no_points
-  if points.find_where(point => point.size != first.size) is some(at) { fail :uneven_point(at) }
-  proof flattens_in_rows(points, first.size)
-  Polyline<T>.from_samples(points.flat_map(point => point), first.size)
+  Polyline<T>.from_samples(interleave(points, first.size, 0), first.size)
 }
 
 // Whether there's at least one point, and each has the same number of finite coordinates.
@@ -37,7 +35,7 @@ internal spec fn is_in_rows<T: Scalar>(samples: [T], points: [List<T>], channels
   }
 }
 
-internal proof fn flattens_in_rows<T: Scalar>(points: [List<T>], channels: Int) {
+proof fn flattens_in_rows<T: Scalar>(points: [List<T>], channels: Int) {
   require every point in points { point.size == channels }
 
   claim is_in_rows(points.flat_map(point => point), points, channels)
@@ -58,9 +56,37 @@ pub fn Polyline.from_samples(take samples: List<T>, channels: Int) -> Polyline<T
 
   if channels < 1 { fail :no_channels }
   if samples.is_empty() { fail :no_points }
-  if samples.size % channels != 0 { fail :uneven_point(samples.size / channels) }
-  if samples.find_where(x => not x.is_real()) is some(at) { fail :not_finite(at / channels) }
+  check_samples(samples, channels, 0)
   Polyline { channels, samples }
+}
+
+// Returns the samples of these points, unless one is uneven. They may be a piece of a recording, so
+// a refusal counts the points that came earlier too.
+pub fn interleave<T: Scalar>(points: [List<T>], channels: Int, earlier_points: Int) -> List<T>
+    fails Problem {
+  claim succeeds == every point in points { point.size == channels }
+  claim if succeeds {
+    identical(result, points.flat_map(point => point)) and is_in_rows(result, points, channels)
+  }
+
+  if points.find_where(point => point.size != channels) is some(at) {
+    fail :uneven_point(earlier_points + at)
+  }
+
+  proof flattens_in_rows(points, channels)
+  points.flat_map(point => point)
+}
+
+// Refuses samples unless they're whole points of finite numbers, and counts points in the same way.
+pub fn check_samples<T: Scalar>(samples: [T], channels: Int, earlier_points: Int) fails Problem {
+  proved require channels >= 1
+
+  claim succeeds == (samples.size % channels == 0 and samples.all(x => x.is_real()))
+
+  if samples.size % channels != 0 { fail :uneven_point(earlier_points + samples.size / channels) }
+  if samples.find_where(x => not x.is_real()) is some(at) {
+    fail :not_finite(earlier_points + at / channels)
+  }
 }
 
 pub fn Polyline.point_count(self) -> Int { @samples.size / @channels }
@@ -75,8 +101,13 @@ pub fn Polyline.signed_area(self, x: Int, y: Int) -> T fails Problem {
   check_channels(x, y, @channels)
   (across, up) = shoelace_factors(self, x, y)
   area = T.half_dot(across, up)
-  if not area.is_real() { fail :overflow }
+  check_overflow(area)
   area
+}
+
+// Input is always finite, so an answer that isn't has overflowed.
+pub fn check_overflow<T: Scalar>(answer: T) fails Problem {
+  if not answer.is_real() { fail :overflow }
 }
 
 pub fn check_channels(x: Int, y: Int, channels: Int) fails Problem {

@@ -1,7 +1,7 @@
 part log_signature
 
 import ./lyndon
-import ./polyline { Polyline }
+import ./polyline { Polyline, check_overflow }
 import ./problem { Problem, max_float_exp_depth }
 import ./rational { Rational }
 import ./scalar { Scalar }
@@ -142,7 +142,7 @@ pub fn Signature.squared_distance(self, other: Signature<T>) -> T fails Problem 
     }
   }
 
-  if not total.is_real() { fail :overflow }
+  check_overflow(total)
   total
 }
 

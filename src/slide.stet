@@ -118,22 +118,14 @@ pub fn Slide.interleave(self, points: [List<T>]) -> List<T> fails Problem {
   claim (succeeds and @accepts_samples(result)) == @accepts(points)
   claim if succeeds { identical(result, points.flat_map(point => point)) }
 
-  if points.find_where(point => point.size != @channels) is some(at) {
-    fail :uneven_point(@point_count + at)
-  }
-
-  proof polyline.flattens_in_rows(points, @channels)
-  points.flat_map(point => point)
+  polyline.interleave(points, @channels, @point_count)
 }
 
 // Refuses the next piece of the recording, unless it's whole points of finite numbers.
 pub fn Slide.check(self, samples: [T]) fails Problem {
   claim succeeds == @accepts_samples(samples)
 
-  if samples.size % @channels != 0 { fail :uneven_point(@point_count + samples.size / @channels) }
-  if samples.find_where(x => not x.is_real()) is some(at) {
-    fail :not_finite(@point_count + at / @channels)
-  }
+  polyline.check_samples(samples, @channels, @point_count)
 }
 
 // Adds a point. If that completes a window, this returns the position of the window's first point.

@@ -3,7 +3,9 @@
 // Where windows overlap, each one's area is the last one's plus that of a small polygon. The sum is
 // kept exactly, so a point leaves no trace once it's out of the window.
 
-import ./polyline { Lead, Polyline, check_channels, check_noise, lead_for, shoelace_factors }
+import ./polyline {
+  Lead, Polyline, check_channels, check_noise, check_overflow, lead_for, shoelace_factors,
+}
 import ./problem { Problem }
 import ./scalar { Scalar }
 import ./slide { Answer, Slide, Window }
@@ -146,7 +148,7 @@ fn SlidingLeads.area_at(edit self, start: Int) -> T fails Problem {
   if @slide.stride < @slide.width {
     (across, up) = shoelace_factors(if start == 0 { @window(0) } else { @change(start) }, @a, @b)
     if T.running_half_dot(edit @twice_area, across, up) is some(area) {
-      if not area.is_real() { fail :overflow }
+      check_overflow(area)
       return area
     }
   }
