@@ -30,8 +30,10 @@ pub fn exact_half_dot(a: [F64], b: [F64]) -> F64 {
   dot_by_integers(a, b, 2)
 }
 
-// Every finite float is a whole number of units of 2^-unit_bits.
-const unit_bits = 1126
+// Every finite float is a whole number of units of 2^-unit_bits. The smallest float is 2^-1074, but
+// `in_units` gives even that one 53 binary digits, as 2^52 units. A larger unit would need a
+// negative shift there.
+const unit_bits = 1074 + 52
 
 fn dot_by_integers(a: [F64], b: [F64], divisor: Int) -> F64 {
   var sum = ProductSum.new()

@@ -154,10 +154,14 @@ pub Fraction is Shown {
   }
 }
 
+// A limb is 64 bits, so a fraction is long if its denominator is at least 2^256, which has 78
+// decimal digits. Both ways of working give the same answer, so this only affects the speed.
+const most_short_limbs = 4
+
 // Reducing a result takes the square of its length, even if one operand was short, as in a running
 // total. So for a long fraction, the factors that could cancel are looked for in the operands,
 // which are each in lowest terms already. For short ones, that extra work costs more than it saves.
-fn Fraction.is_long(self) -> Bool { @denominator.magnitude.limbs.size > 4 }
+fn Fraction.is_long(self) -> Bool { @denominator.magnitude.limbs.size > most_short_limbs }
 
 // Over the least common denominator, only a factor that both denominators have can cancel.
 fn long_sum(x: Fraction, y: Fraction) -> Fraction {
