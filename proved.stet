@@ -80,9 +80,10 @@ pub fn float_restored(original: Signature<F64>) -> Signature<F64> {
 // The claims about input say `is_real`, as the code does. For a float, that's just being finite.
 pub proof fn real_means_finite(x: F64) { claim x.is_real() == x.is_finite() }
 
-// The claim of `LogSignature.exp` says `is_float`, as the code does. That picks out the right
-// scalar.
-pub proof fn only_floats_are_limited() { claim F64.is_float and not Fraction.is_float }
+// The claim of `LogSignature.exp` says `limits_exp_depth`, as the code does. That picks out floats.
+pub proof fn only_floats_are_limited() {
+  claim F64.limits_exp_depth and not Fraction.limits_exp_depth
+}
 
 // Whether the answer is the right one for this area. A lead needs an area that's above the noise.
 spec fn follows_area(answer: Lead<F64>?, area: F64, a: Int, b: Int, noise: F64) -> Bool {

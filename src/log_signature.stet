@@ -47,14 +47,14 @@ pub fn LogSignature.new(channels: Int, depth: Int, take terms: List<T>) -> LogSi
 // and two or more channels, a depth above 10 fails with `too_deep_for_floats`. Use fractions there,
 // from the points onward, since turning a float logarithm into fractions keeps its rounding.
 pub fn LogSignature.exp(self) -> Signature<T> fails Problem {
-  claim (fails :too_deep_for_floats) == (T.is_float and @channels >= 2 and @depth > 10)
+  claim (fails :too_deep_for_floats) == (T.limits_exp_depth and @channels >= 2 and @depth > 10)
 
   // With one channel, it's the signature of a segment, which is far quicker than the series.
   if @channels == 1 {
     return Signature.of(Polyline<T>.from_samples([T.whole(0), @terms[0]], 1), @depth)
   }
 
-  if T.is_float and @depth > max_float_exp_depth { fail :too_deep_for_floats }
+  if T.limits_exp_depth and @depth > max_float_exp_depth { fail :too_deep_for_floats }
 
   // The whole logarithm is a sum of brackets. Each is added in the amount that puts its own word's
   // term right, which can't disturb an earlier word. Level 0 plays no part.

@@ -1,8 +1,8 @@
 // Tests of the optional parts of `Scalar`, with scalars such as a caller would write.
 
-import ./fixtures { led_by, numbers, starts_and_terms, whole_signature }
+import ./fixtures { bits, led_by, numbers, starts_and_terms, waves, whole_signature }
 import ./polyline { Polyline }
-import ./signature { Signature }
+import ./signature { LogSignature, Signature }
 import ./sliding_leads { window_leads }
 import ./sliding_signatures { window_signatures }
 
@@ -47,4 +47,36 @@ test "a caller's exact scalar has windows without a running sum" {
 
   (zero, one) = (OwnExact.whole(0), OwnExact.whole(1))
   expect window_leads(path, 7, 3, 0, 1, zero) == [led_by(0, 0, one), led_by(3, 0, one)]
+}
+
+// It sets `is_float`, and has nothing else that's optional.
+data OwnFloat { value: F64 }
+
+OwnFloat is Scalar {
+  is_float = true
+
+  fn whole(n: Int) -> OwnFloat { OwnFloat { value: F64(n) } }
+  fn plus(self, other: OwnFloat) -> OwnFloat { OwnFloat { value: @value + other.value } }
+  fn negated(self) -> OwnFloat { OwnFloat { value: 0.0 - @value } }
+  fn times(self, other: OwnFloat) -> OwnFloat { OwnFloat { value: @value * other.value } }
+  fn over(self, divisor: Int) -> OwnFloat { OwnFloat { value: @value / F64(divisor) } }
+  fn exceeds(self, other: OwnFloat) -> Bool { @value > other.value }
+  fn is_real(self) -> Bool { @value.is_finite() }
+
+  fn dot(a: [OwnFloat], b: [OwnFloat]) -> OwnFloat {
+    OwnFloat { value: F64.dot(a.map(x => x.value), b.map(x => x.value)) }
+  }
+}
+
+test "a caller's scalar that says it's a float has a float's limit on exp" {
+  log = LogSignature<OwnFloat>.new(2, 11, List.filled(412, OwnFloat.whole(0)))
+  expect log.exp() fails :too_deep_for_floats
+}
+
+test "a caller's scalar that says it's a float takes long strides as a float does" {
+  floats = Polyline<F64>.new(waves(60))
+  path = Polyline<OwnFloat>.from_samples(floats.samples.map(value => OwnFloat { value }), 2)
+  found = window_signatures(path, 23, 5, 3).flat_map(window => window.value().terms())
+  expected = window_signatures(floats, 23, 5, 3).flat_map(window => window.value().terms())
+  expect bits(found.map(x => x.value)) == bits(expected)
 }

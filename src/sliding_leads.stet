@@ -37,7 +37,8 @@ pub type SlidingLeads<T: Scalar> {
   a: Int,
   b: Int,
   noise: T,
-  // Twice the latest window's area, if windows overlap and the scalar can keep it.
+  // The scalar's running sum, which is twice the latest window's area. It's none until
+  // `running_half_dot` starts it, and nothing else reads it.
   twice_area: T.RunningSum?,
 }
 
@@ -153,6 +154,7 @@ fn SlidingLeads.area_at(edit self, start: Int) -> T fails Problem {
     }
   }
 
+  // The windows don't overlap, or the scalar has no running sum.
   @window(start).signed_area(@a, @b)
 }
 

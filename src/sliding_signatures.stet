@@ -262,7 +262,7 @@ fn reach_back<T: Scalar>(
   // A join costs about as much as `depth` steps. It pays for a longer stride if numbers can grow,
   // since that stride's own steps are then worked on while their numbers are short.
   stride = slide.stride
-  if T.is_float or stride <= depth {
+  if T.has_fixed_length or stride <= depth {
     first = from - strides * stride
     proof steps_join(slide, first, from, end)
     beginning.prepend_path(slide.samples(first, from), proof_only(steps_in(slide, from, end)))
