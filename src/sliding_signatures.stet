@@ -36,8 +36,7 @@ pub fn window_signatures<T: Scalar>(
   }
 
   var sliding = SlidingSignatures<T>.new(path.channels, width, stride, depth)
-  sliding.most_points = path.point_count()
-  sliding.feed_samples(path.samples)
+  sliding.add_piece(path.samples, is_last: true)
 }
 
 // Whether a window has the signature of its own points. Unless T is exact, that only means that it
@@ -77,13 +76,7 @@ pub spec fn spans<T: Scalar>(
 }
 
 // Gives the signatures of a recording that's still arriving.
-pub type SlidingSignatures<T: Scalar> {
-  slide: Slide<T>,
-  depth: Int,
-  parts: Parts<T>,
-  // How long the recording can get, which is only known for a whole path.
-  most_points: Int = Int.max_value(),
-}
+pub type SlidingSignatures<T: Scalar> { slide: Slide<T>, depth: Int, parts: Parts<T> }
   claim is_possible(@slide.channels, @depth)
   claim @parts.are_ready(@slide, @depth, @slide.window_count() * @slide.stride)
 
@@ -145,9 +138,22 @@ pub fn SlidingSignatures.feed_samples(edit self, samples: [T]) -> List<Window<Si
   }
 
   @slide.check(samples)
+  @add_piece(samples, is_last: false)
+}
+
+// Adds samples that have been checked. If no more will follow, nothing is kept for later windows.
+fn SlidingSignatures.add_piece(edit self, samples: [T], is_last: Bool) -> List<Window<Signature<T>>>
+    fails Problem {
+  spec skipped = (old @slide).window_count()
+
+  proved require @slide.accepts_samples(samples)
+
+  claim succeeds and @follows(old self, samples) and @gives(result, skipped)
+
   var windows = List<Window<Signature<T>>>()
   channels = @slide.channels
-  for at in 0..samples.size / channels {
+  count = samples.size / channels
+  for at in 0..count {
     // The points before this one are recorded, and their windows are given.
     invariant @follows(old self, samples[..at * channels]) and @gives(windows, skipped)
 
@@ -157,11 +163,14 @@ pub fn SlidingSignatures.feed_samples(edit self, samples: [T]) -> List<Window<Si
     point = samples[at * channels..(at + 1) * channels]
     proof spans_stay(@slide, @depth, point)
     start = @slide.push(point) else continue
-    points_left = @most_points - @slide.point_count
-    windows.push(Window {
-      start,
-      answer: answer_for(@parts.next(@slide, @depth, start, points_left)),
-    })
+    tensor = if @parts.beginnings.is_empty() {
+      points_to_come = if is_last { some(count - 1 - at) } else { none }
+      @parts.cut_after(@slide, @depth, start, beginnings_to_keep(@slide, points_to_come))
+    } else {
+      @parts.join_next(@slide, @depth, start)
+    }
+
+    windows.push(Window { start, answer: answer_for(tensor) })
   }
 
   windows
@@ -178,17 +187,27 @@ spec fn SlidingSignatures.gives(self, windows: [Window<Signature<T>>], skipped: 
   }
 }
 
-// Returns the tensor of the window at `start`, which has just ended. At most `points_left` more
-// points will arrive.
-fn Parts.next(edit self, slide: Slide<T>, depth: Int, start: Int, points_left: Int) -> Tensor<T>
-    fails Problem {
+// Returns how many later windows start before the latest point and can be completed. For a
+// recording that's still arriving, `points_to_come` is none, and any of them can.
+fn beginnings_to_keep<T: Scalar>(slide: Slide<T>, points_to_come: Int?) -> Int {
+  proved require if points_to_come is some(points) { points >= 0 }
+
+  claim result >= 0 and result * slide.stride < slide.width
+
+  under_way = (slide.width - 1) / slide.stride
+  points = points_to_come else return under_way
+  min(under_way, points / slide.stride)
+}
+
+// Returns the tensor of the window at `start`, which has just ended, and uses up its beginning.
+fn Parts.join_next(edit self, slide: Slide<T>, depth: Int, start: Int) -> Tensor<T> fails Problem {
   proved require slide.has_just_ended(start), is_possible(slide.channels, depth)
-  proved require @are_ready(slide, depth, start)
+  proved require @are_ready(slide, depth, start), @beginnings.size > 0
 
   claim succeeds and is_between(result, slide, depth, start, start + slide.width)
   claim @are_ready(slide, depth, start + slide.stride)
 
-  beginning = @beginnings.pop() else return @cut_after(slide, depth, start, points_left)
+  beginning = @beginnings.pop() else panic("there's a beginning left")
   end = start + slide.width
   var ending = between(slide, depth, end - slide.stride, end)
   if @ending is some(earlier) {
@@ -202,34 +221,21 @@ fn Parts.next(edit self, slide: Slide<T>, depth: Int, start: Int, points_left: I
   whole
 }
 
-// Makes a cut at the end of the window at `start`, and returns that window's tensor.
-fn Parts.cut_after(
-  edit self,
-  slide: Slide<T>,
-  depth: Int,
-  start: Int,
-  points_left: Int,
-) -> Tensor<T> fails Problem {
-  require points_left >= 0
+// Makes a cut at the end of the window at `start`, and returns that window's tensor. It keeps the
+// beginnings of the next `kept` windows.
+fn Parts.cut_after(edit self, slide: Slide<T>, depth: Int, start: Int, kept: Int) -> Tensor<T>
+    fails Problem {
   proved require slide.has_just_ended(start), is_possible(slide.channels, depth)
+  proved require kept >= 0, kept * slide.stride < slide.width
 
   claim succeeds and is_between(result, slide, depth, start, start + slide.width)
   claim @are_ready(slide, depth, start + slide.stride)
 
   (stride, end) = (slide.stride, start + slide.width)
-  under_way = (slide.width - 1) / stride
-  newest_start = start + under_way * stride
-  var beginning = between(slide, depth, newest_start, end)
-
-  // Windows that can't be completed are passed over.
-  later_windows = min(under_way, points_left / stride)
-  last_start = start + later_windows * stride
-  if later_windows < under_way {
-    reach_back(edit beginning, slide, depth, newest_start, under_way - later_windows)
-  }
-
+  last_start = start + kept * stride
+  var beginning = beginning_from(slide, depth, last_start)
   var beginnings = List<Tensor<T>>()
-  for done in 0..later_windows {
+  for done in 0..kept {
     invariant beginnings.size == done and are_beginnings(beginnings, slide, depth, last_start, end)
 
     // Each beginning reaches back one stride farther than the one before.
@@ -240,6 +246,22 @@ fn Parts.cut_after(
   }
 
   self = Parts { beginnings, cut: proof_only(end), last_start: proof_only(last_start) }
+  beginning
+}
+
+// Returns the tensor from point `start` to the latest point. It reaches back from the shortest
+// beginning that any window could have, so it rounds as it would if all of those were kept.
+fn beginning_from<T: Scalar>(slide: Slide<T>, depth: Int, start: Int) -> Tensor<T> fails Problem {
+  proved require is_possible(slide.channels, depth)
+  proved require max(slide.point_count - 1 - slide.width, 0) <= start < slide.point_count - 1
+
+  claim succeeds and is_between(result, slide, depth, start, slide.point_count - 1)
+
+  end = slide.point_count - 1
+  strides = (end - start - 1) / slide.stride
+  from = start + strides * slide.stride
+  var beginning = between(slide, depth, from, end)
+  if strides > 0 { reach_back(edit beginning, slide, depth, from, strides) }
   beginning
 }
 
@@ -259,25 +281,66 @@ fn reach_back<T: Scalar>(
 
   claim succeeds and is_between(beginning, slide, depth, from - strides * slide.stride, end)
 
-  // A join costs about as much as `depth` steps. It pays for a longer stride if numbers can grow,
-  // since that stride's own steps are then worked on while their numbers are short.
   stride = slide.stride
-  if T.has_fixed_length or stride <= depth {
-    first = from - strides * stride
-    proof steps_join(slide, first, from, end)
-    beginning.prepend_path(slide.samples(first, from), proof_only(steps_in(slide, from, end)))
-    return
-  }
+  if is_faster_by_joins<T>(stride, depth) {
+    for done in 0..strides {
+      // Each join moves the start back by a stride.
+      invariant is_between(beginning, slide, depth, from - done * stride, end)
 
-  for done in 0..strides {
-    // Each join moves the start back by a stride.
-    invariant is_between(beginning, slide, depth, from - done * stride, end)
-
-    last = from - done * stride
-    earlier = between(slide, depth, last - stride, last)
-    proof spans_join(earlier, beginning, slide, depth, last - stride, last, end)
-    beginning = earlier.times(beginning)
+      prepend_by_join(
+        edit beginning,
+        slide,
+        depth,
+        from - (done + 1) * stride,
+        from - done * stride,
+      )
+    }
+  } else {
+    prepend_by_steps(edit beginning, slide, from - strides * stride, from)
   }
+}
+
+// A join costs about as much as `depth` steps. It pays for a longer stride if numbers can grow,
+// since that stride's own steps are then worked on while their numbers are short.
+//
+// The two ways round differently, and a recording has to give the same bits whole as fed. So this
+// may depend only on the job's settings, and never on the number of strides or of points to come.
+fn is_faster_by_joins<T: Scalar>(stride: Int, depth: Int) -> Bool {
+  not T.has_fixed_length and stride > depth
+}
+
+// Moves a beginning's start from point `from` back to `first`, by one product.
+fn prepend_by_join<T: Scalar>(
+  edit beginning: Tensor<T>,
+  slide: Slide<T>,
+  depth: Int,
+  first: Int,
+  from: Int,
+) fails Problem {
+  spec end = slide.point_count - 1
+
+  proved require is_possible(slide.channels, depth), is_between(beginning, slide, depth, from, end)
+  proved require max(end - slide.width, 0) <= first <= from
+
+  claim succeeds and is_between(beginning, slide, depth, first, end)
+
+  earlier = between(slide, depth, first, from)
+  proof spans_join(earlier, beginning, slide, depth, first, from, end)
+  beginning = earlier.times(beginning)
+}
+
+// The same, a step at a time.
+fn prepend_by_steps<T: Scalar>(edit beginning: Tensor<T>, slide: Slide<T>, first: Int, from: Int) {
+  spec end = slide.point_count - 1
+  spec depth = (old beginning).depth()
+
+  proved require is_between(beginning, slide, beginning.depth(), from, end)
+  proved require max(end - slide.width, 0) <= first <= from
+
+  claim is_between(beginning, slide, depth, first, end)
+
+  proof steps_join(slide, first, from, end)
+  beginning.prepend_path(slide.samples(first, from), proof_only(steps_in(slide, from, end)))
 }
 
 fn between<T: Scalar>(slide: Slide<T>, depth: Int, first: Int, last: Int) -> Tensor<T>
