@@ -1,8 +1,9 @@
 // What's proved about leads, for each of the two scalars, and about restoring floats. The package's
 // users can't import this. The laws of signatures are in src/laws.stet.
 
-import ./src/fraction { Fraction, Ratio, dot_ratio, product, ratio_of }
+import ./src/fraction { Fraction, sum_of_products }
 import ./src/polyline { Lead, Polyline, lead_for, shoelace_factors }
+import ./src/rational { Rational }
 import ./src/scalar { Scalar }
 import ./src/signature { Signature }
 import ./src/sizes
@@ -11,9 +12,7 @@ import ./src/sizes
 pub fn exact_area(path: Polyline<Fraction>, x: Int, y: Int) -> Fraction {
   require 0 <= x < path.channels, 0 <= y < path.channels
 
-  spec twice = shoelace(path, x, y, path.samples.size / path.channels)
-
-  claim succeeds and result.is_ratio(twice.top, 2 * twice.bottom)
+  claim succeeds and result.value() == true_area(path, x, y)
   claim succeeds and result == path.signed_area(x, y)
 
   area = path.signed_area(x, y)
@@ -21,38 +20,29 @@ pub fn exact_area(path: Polyline<Fraction>, x: Int, y: Int) -> Fraction {
   proof dot_is_shoelace(path, x, y, across, up, path.samples.size / path.channels)
   sum = fraction.dot(across, up)
   prove area == sum.div_int(2)
-  proof fraction.equality_carries_over(
-    ratio_of(area),
-    Ratio { top: sum.top(), bottom: 2 * sum.bottom() },
-    Ratio { top: twice.top, bottom: 2 * twice.bottom },
-  )
   area
 }
 
 // With fractions, the answer follows the path's true area.
 pub fn exact_lead(path: Polyline<Fraction>, a: Int, b: Int, noise: Fraction) -> Lead<Fraction>? {
-  spec twice = shoelace(path, a, b, path.samples.size / path.channels)
+  spec area = true_area(path, a, b)
 
-  claim succeeds == (0 <= a < path.channels and 0 <= b < path.channels and noise.top() >= 0)
+  claim succeeds == (0 <= a < path.channels and 0 <= b < path.channels and noise.value().top >= 0)
 
   // No lead is invented, and the leader is never the wrong one.
   claim if succeeds and result is some(lead) {
-    twice.top != 0 and (lead.leader, lead.follower) == if twice.top > 0 { (a, b) } else { (b, a) }
+    area.top != 0 and (lead.leader, lead.follower) == if area.top > 0 { (a, b) } else { (b, a) }
   }
 
   // Its area is the true one.
-  claim if succeeds and result is some(lead) {
-    lead.area.is_ratio(twice.top.abs(), 2 * twice.bottom)
-  }
+  claim if succeeds and result is some(lead) { lead.area.value() == area.abs() }
 
   // No lead is missed.
-  claim if succeeds {
-    (result is not none) == (twice.top.abs() * noise.bottom() > 2 * noise.top() * twice.bottom)
-  }
+  claim if succeeds { (result is not none) == noise.value().is_less(area.abs()) }
 
   lead = path.lead(a, b, noise)
-  area = exact_area(path, a, b)
-  proof exact_decision(area, twice, a, b, noise, lead)
+  found = exact_area(path, a, b)
+  proof exact_decision(found, a, b, noise, lead)
   lead
 }
 
@@ -92,22 +82,26 @@ spec fn follows_area(answer: Lead<F64>?, area: F64, a: Int, b: Int, noise: F64) 
     or (-area > noise >= 0.0 and lead.leader == b and lead.follower == a and lead.area == -area)
 }
 
+spec fn true_area(path: Polyline<Fraction>, x: Int, y: Int) -> Rational {
+  require 0 <= x < path.channels, 0 <= y < path.channels
+
+  shoelace(path, x, y, path.samples.size / path.channels).over(2)
+}
+
 // The sum of x[i] * y[i + 1] - x[i] * y[i - 1] over the first n points, taken as a ring. Over all
 // of them, that's twice the signed area.
-spec fn shoelace(path: Polyline<Fraction>, x: Int, y: Int, n: Int) -> Ratio {
+spec fn shoelace(path: Polyline<Fraction>, x: Int, y: Int, n: Int) -> Rational {
   require 0 <= x < path.channels, 0 <= y < path.channels, n <= path.samples.size / path.channels
 
-  claim result.bottom > 0
-
-  if n <= 0 { return Ratio { top: 0, bottom: 1 } }
+  if n <= 0 { return rational.whole(0) }
   last = path.samples.size / path.channels - 1
   i = n - 1
   next = if i == last { 0 } else { i + 1 }
   previous = if i == 0 { last } else { i - 1 }
-  across = path.samples[i * path.channels + x]
+  across = path.samples[i * path.channels + x].value()
   shoelace(path, x, y, i)
-    .plus(product(across, path.samples[next * path.channels + y]))
-    .minus(product(across, path.samples[previous * path.channels + y]))
+    .plus(across.times(path.samples[next * path.channels + y].value()))
+    .minus(across.times(path.samples[previous * path.channels + y].value()))
 }
 
 // The rest of this file is lemmas for the claims above.
@@ -128,35 +122,30 @@ proof fn dot_is_shoelace(
     across[2 * i] == path.samples[i * path.channels + x]
       and across[2 * i + 1] == across[2 * i]
       and up[2 * i] == path.samples[(if i == count - 1 { 0 } else { i + 1 }) * path.channels + y]
-      and up[2 * i + 1].top()
-        == -path.samples[(if i == 0 { count - 1 } else { i - 1 }) * path.channels + y].top()
-      and up[2 * i + 1].bottom()
-        == path.samples[(if i == 0 { count - 1 } else { i - 1 }) * path.channels + y].bottom()
+      and up[2 * i + 1].value()
+        == path.samples[(if i == 0 { count - 1 } else { i - 1 }) * path.channels + y].value()
+          .negated()
   }
 
-  claim dot_ratio(across, up, 2 * n) == shoelace(path, x, y, n)
+  claim sum_of_products(across, up, 2 * n) == shoelace(path, x, y, n)
 
-  if n > 0 { dot_is_shoelace(path, x, y, across, up, n - 1) }
+  if n == 0 { return }
+  dot_is_shoelace(path, x, y, across, up, n - 1)
+  previous = if n == 1 { count - 1 } else { n - 2 }
+  rational.negates(across[2 * (n - 1)].value(), path.samples[previous * path.channels + y].value())
 }
 
-proof fn exact_decision(
-  area: Fraction,
-  twice: Ratio,
-  a: Int,
-  b: Int,
-  noise: Fraction,
-  answer: Lead<Fraction>?,
-) {
-  require area.is_ratio(twice.top, 2 * twice.bottom), twice.bottom > 0, noise.top() >= 0
+proof fn exact_decision(area: Fraction, a: Int, b: Int, noise: Fraction, answer: Lead<Fraction>?) {
+  require noise.value().top >= 0
   require lead_for(area, a, b, noise) returns _, identical(lead_for(area, a, b, noise), answer)
 
   claim if answer is some(lead) {
-    twice.top != 0
-      and (lead.leader, lead.follower) == (if twice.top > 0 { (a, b) } else { (b, a) })
-      and lead.area.is_ratio(twice.top.abs(), 2 * twice.bottom)
+    area.value().top != 0
+      and (lead.leader, lead.follower) == (if area.value().top > 0 { (a, b) } else { (b, a) })
+      and lead.area.value() == area.value().abs()
   }
 
-  claim (answer is not none) == (twice.top.abs() * noise.bottom() > 2 * noise.top() * twice.bottom)
+  claim (answer is not none) == noise.value().is_less(area.value().abs())
 }
 
 proof fn float_decision(area: F64, a: Int, b: Int, noise: F64) {

@@ -1,6 +1,6 @@
 // Fractions of any size, which are the package's exact scalars.
 //
-// The claims compare fractions by cross-multiplying, since a/b = c/d means that a*d = c*b.
+// The claims give each answer's `value`, which is the Rational that it stands for.
 
 part proofs/fraction
 
@@ -10,26 +10,27 @@ import ./rational { Rational }
 
 // A fraction that never rounds or overflows. It's kept in lowest terms, so `==` compares values.
 pub type Fraction { pub readonly numerator: Integer, pub readonly denominator: Integer }
-  claim @bottom() > 0 and gcd(@top(), @bottom()) == 1
+  claim @denominator.value() > 0 and gcd(@numerator.value(), @denominator.value()) == 1
 
 Fraction is Equal
-
-pub spec fn Fraction.top(self) -> Int { @numerator.value() }
-pub spec fn Fraction.bottom(self) -> Int { @denominator.value() }
 
 pub spec fn Fraction.value(self) -> Rational {
   opaque
 
-  claim result.top == @top() and result.bottom == @bottom()
+  claim result.top == @numerator.value() and result.bottom == @denominator.value()
 
-  number = Rational(@top(), @bottom())
-  proof rational.lowest_terms_are_unique(number.top, number.bottom, @top(), @bottom())
+  (top, bottom) = (@numerator.value(), @denominator.value())
+  number = Rational(top, bottom)
+  proof rational.lowest_terms_are_unique(number.top, number.bottom, top, bottom)
   number
 }
 
-// Whether this fraction has the value top/bottom.
+// These three are short for the same on the fraction's value.
+pub spec fn Fraction.top(self) -> Int { @value().top }
+pub spec fn Fraction.bottom(self) -> Int { @value().bottom }
+
 pub spec fn Fraction.is_ratio(self, top: Int, bottom: Int) -> Bool {
-  @top() * bottom == top * @bottom()
+  @value().is_ratio(top, bottom)
 }
 
 // Makes a fraction, as in `Fraction(3, 4)`, or a whole number, as in `Fraction(3)`. The
@@ -37,7 +38,6 @@ pub spec fn Fraction.is_ratio(self, top: Int, bottom: Int) -> Bool {
 pub fn Fraction.new(numerator: Int, denominator: Int = 1) -> Fraction {
   require denominator != 0
 
-  claim result.is_ratio(numerator, denominator)
   claim result.value() == Rational(numerator, denominator)
 
   reduced(Integer.from_int(numerator), Integer.from_int(denominator))
@@ -46,7 +46,9 @@ pub fn Fraction.new(numerator: Int, denominator: Int = 1) -> Fraction {
 // Makes a fraction from parts of any size, or returns none if the denominator is zero.
 pub fn Fraction.from_integers(numerator: Integer, denominator: Integer) -> Fraction? {
   claim (result is not none) == (denominator.value() != 0)
-  claim if result is some(made) { made.is_ratio(numerator.value(), denominator.value()) }
+  claim if result is some(made) {
+    made.value() == Rational(numerator.value(), denominator.value())
+  }
 
   if denominator.is_zero() { return none }
   reduced(numerator, denominator)
@@ -65,10 +67,6 @@ pub fn Fraction.from_float(x: F64) -> Fraction? {
 pub fn Fraction.to_float(self) -> F64? { @numerator.divide_to_float(@denominator) }
 
 pub fn Fraction.add(self, other: Fraction) -> Fraction {
-  claim result.is_ratio(
-    @top() * other.bottom() + other.top() * @bottom(),
-    @bottom() * other.bottom(),
-  )
   claim result.value() == @value().plus(other.value())
 
   if @is_long() or other.is_long() { return long_sum(self, other) }
@@ -77,18 +75,12 @@ pub fn Fraction.add(self, other: Fraction) -> Fraction {
 }
 
 pub fn Fraction.sub(self, other: Fraction) -> Fraction {
-  claim result.is_ratio(
-    @top() * other.bottom() - other.top() * @bottom(),
-    @bottom() * other.bottom(),
-  )
-
   claim result.value() == @value().minus(other.value())
 
   @add(other.neg())
 }
 
 pub fn Fraction.neg(self) -> Fraction {
-  claim result.top() == -@top() and result.bottom() == @bottom()
   claim result.value() == @value().negated()
 
   proof divisor.signs_are_ignored(@top(), @bottom())
@@ -96,7 +88,6 @@ pub fn Fraction.neg(self) -> Fraction {
 }
 
 pub fn Fraction.mul(self, other: Fraction) -> Fraction {
-  claim result.is_ratio(@top() * other.top(), @bottom() * other.bottom())
   claim result.value() == @value().times(other.value())
 
   if @is_long() or other.is_long() { return long_product(self, other) }
@@ -106,7 +97,6 @@ pub fn Fraction.mul(self, other: Fraction) -> Fraction {
 pub fn Fraction.div_int(self, divisor: Int) -> Fraction {
   require divisor != 0
 
-  claim result.is_ratio(@top(), @bottom() * divisor)
   claim result.value() == @value().over(divisor) by {
     rational.is_made_from(result.value(), @top(), @bottom() * divisor)
   }
@@ -116,7 +106,7 @@ pub fn Fraction.div_int(self, divisor: Int) -> Fraction {
 }
 
 pub fn Fraction.is_less(self, other: Fraction) -> Bool {
-  claim result == (@top() * other.bottom() < other.top() * @bottom())
+  claim result == @value().is_less(other.value())
 
   @numerator.mul(other.denominator).compare(other.numerator.mul(@denominator)) < 0
 }
@@ -125,26 +115,24 @@ pub fn Fraction.is_less(self, other: Fraction) -> Bool {
 pub fn dot(a: [Fraction], b: [Fraction]) -> Fraction {
   require a.size == b.size
 
-  claim result.is_ratio(dot_ratio(a, b, a.size).top, dot_ratio(a, b, a.size).bottom)
+  claim result.value() == sum_of_products(a, b, a.size)
 
   var total = Fraction(0)
   for i, x in a {
-    // The running total is reduced and the claim's isn't, but they have the same value.
-    invariant total.is_ratio(dot_ratio(a, b, i).top, dot_ratio(a, b, i).bottom)
+    invariant total.value() == sum_of_products(a, b, i)
 
-    term = x.mul(b[i])
-    sum = total.add(term)
-    proof equal_parts_give_equal_sums(
-      ratio_of(total),
-      dot_ratio(a, b, i),
-      ratio_of(term),
-      product(x, b[i]),
-      ratio_of(sum),
-    )
-    total = sum
+    total = total.add(x.mul(b[i]))
   }
 
   total
+}
+
+// The sum of the first n products.
+pub spec fn sum_of_products(a: [Fraction], b: [Fraction], n: Int) -> Rational {
+  require 0 <= n <= a.size, a.size == b.size
+
+  if n == 0 { return rational.whole(0) }
+  sum_of_products(a, b, n - 1).plus(a[n - 1].value().times(b[n - 1].value()))
 }
 
 // A fraction prints as "-3/4", or as "5" if it's whole.
@@ -165,7 +153,6 @@ fn Fraction.is_long(self) -> Bool { @denominator.magnitude.limbs.size > most_sho
 
 // Over the least common denominator, only a factor that both denominators have can cancel.
 fn long_sum(x: Fraction, y: Fraction) -> Fraction {
-  claim result.is_ratio(x.top() * y.bottom() + y.top() * x.bottom(), x.bottom() * y.bottom())
   claim result.value() == x.value().plus(y.value()) by {
     rational.is_made_from(
       result.value(),
@@ -186,7 +173,6 @@ fn long_sum(x: Fraction, y: Fraction) -> Fraction {
 
 // Each numerator can only cancel against the other's denominator.
 fn long_product(x: Fraction, y: Fraction) -> Fraction {
-  claim result.is_ratio(x.top() * y.top(), x.bottom() * y.bottom())
   claim result.value() == x.value().times(y.value()) by {
     rational.is_made_from(result.value(), x.top() * y.top(), x.bottom() * y.bottom())
   }
@@ -203,7 +189,6 @@ fn long_product(x: Fraction, y: Fraction) -> Fraction {
 fn reduced(take numerator: Integer, take denominator: Integer) -> Fraction {
   proved require denominator.value() != 0
 
-  claim result.is_ratio((old numerator).value(), (old denominator).value())
   claim result.value() == Rational((old numerator).value(), (old denominator).value()) by {
     rational.is_made_from(result.value(), (old numerator).value(), (old denominator).value())
   }
@@ -226,58 +211,4 @@ fn quotient(multiple: Integer, divisor: Integer) -> Integer {
   division = multiple.div_rem_truncated(divisor) else panic("a common divisor is never zero")
   if not division.remainder.is_zero() { panic("a common divisor leaves no remainder") }
   division.quotient
-}
-
-// Two fractions are `==` exactly when they're the same number.
-pub proof fn equals_by_value(a: Fraction, b: Fraction) {
-  claim (a == b) == a.is_ratio(b.top(), b.bottom())
-  claim (a == b) == (a.value() == b.value())
-
-  if a.is_ratio(b.top(), b.bottom()) {
-    rational.lowest_terms_are_unique(a.top(), a.bottom(), b.top(), b.bottom())
-  }
-
-  a.numerator.equals_by_value(b.numerator)
-  a.denominator.equals_by_value(b.denominator)
-}
-
-// A fraction for claims, with the textbook formulas and no reducing.
-pub spec data Ratio { top: Int, bottom: Int }
-
-pub spec fn ratio_of(x: Fraction) -> Ratio { Ratio { top: x.top(), bottom: x.bottom() } }
-
-pub spec fn Ratio.equals(self, other: Ratio) -> Bool { @top * other.bottom == other.top * @bottom }
-
-pub spec fn Ratio.plus(self, other: Ratio) -> Ratio {
-  Ratio { top: @top * other.bottom + other.top * @bottom, bottom: @bottom * other.bottom }
-}
-
-pub spec fn Ratio.minus(self, other: Ratio) -> Ratio {
-  @plus(Ratio { top: -other.top, bottom: other.bottom })
-}
-
-pub spec fn product(x: Fraction, y: Fraction) -> Ratio {
-  Ratio { top: x.top() * y.top(), bottom: x.bottom() * y.bottom() }
-}
-
-// The sum of the first n products.
-pub spec fn dot_ratio(a: [Fraction], b: [Fraction], n: Int) -> Ratio {
-  require 0 <= n <= a.size, a.size == b.size
-
-  claim result.bottom > 0
-
-  if n == 0 { return Ratio { top: 0, bottom: 1 } }
-  dot_ratio(a, b, n - 1).plus(product(a[n - 1], b[n - 1]))
-}
-
-pub proof fn equality_carries_over(a: Ratio, b: Ratio, c: Ratio) {
-  require a.equals(b), b.equals(c), b.bottom > 0
-
-  claim a.equals(c)
-}
-
-proof fn equal_parts_give_equal_sums(a: Ratio, same_a: Ratio, b: Ratio, same_b: Ratio, sum: Ratio) {
-  require a.equals(same_a), b.equals(same_b), sum.equals(a.plus(b)), a.bottom > 0, b.bottom > 0
-
-  claim sum.equals(same_a.plus(same_b))
 }

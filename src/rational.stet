@@ -1,5 +1,6 @@
 // Rational numbers for claims. Each has just one form, so equal numbers are `==`, and a proof can
-// put one in place of the other.
+// put one in place of the other. Each operation claims its textbook formula, which callers' own
+// proofs about fractions rely on.
 
 part proofs/rational
 
@@ -30,11 +31,15 @@ pub spec fn Rational.is_ratio(self, top: Int, bottom: Int) -> Bool {
 pub spec fn whole(n: Int) -> Rational {
   opaque
 
+  claim result.is_ratio(n, 1)
+
   Rational(n, 1)
 }
 
 pub spec fn Rational.plus(self, other: Rational) -> Rational {
   opaque
+
+  claim result.is_ratio(@top * other.bottom + other.top * @bottom, @bottom * other.bottom)
 
   Rational(@top * other.bottom + other.top * @bottom, @bottom * other.bottom)
 }
@@ -42,21 +47,41 @@ pub spec fn Rational.plus(self, other: Rational) -> Rational {
 pub spec fn Rational.times(self, other: Rational) -> Rational {
   opaque
 
+  claim result.is_ratio(@top * other.top, @bottom * other.bottom)
+
   Rational(@top * other.top, @bottom * other.bottom)
 }
 
 pub spec fn Rational.negated(self) -> Rational {
   opaque
 
-  Rational(-@top, @bottom)
+  claim result.top == -@top and result.bottom == @bottom
+
+  proof divisor.signs_are_ignored(@top, @bottom)
+
+  Rational { top: -@top, bottom: @bottom }
 }
 
-pub spec fn Rational.minus(self, other: Rational) -> Rational { @plus(other.negated()) }
+pub spec fn Rational.minus(self, other: Rational) -> Rational {
+  claim result.is_ratio(@top * other.bottom - other.top * @bottom, @bottom * other.bottom)
+
+  @plus(other.negated())
+}
 
 pub spec fn Rational.over(self, n: Int) -> Rational {
   opaque
 
   require n != 0
 
+  claim result.is_ratio(@top, @bottom * n)
+
   Rational(@top, @bottom * n)
+}
+
+pub spec fn Rational.abs(self) -> Rational {
+  if @top < 0 { @negated() } else { self }
+}
+
+pub spec fn Rational.is_less(self, other: Rational) -> Bool {
+  @top * other.bottom < other.top * @bottom
 }

@@ -1,5 +1,18 @@
 part of fraction
 
+// Two fractions are `==` exactly when they're the same number.
+pub proof fn equals_by_value(a: Fraction, b: Fraction) {
+  claim (a == b) == a.is_ratio(b.top(), b.bottom())
+  claim (a == b) == (a.value() == b.value())
+
+  if a.is_ratio(b.top(), b.bottom()) {
+    rational.lowest_terms_are_unique(a.top(), a.bottom(), b.top(), b.bottom())
+  }
+
+  a.numerator.equals_by_value(b.numerator)
+  a.denominator.equals_by_value(b.denominator)
+}
+
 // Returns what was divided out of top/bottom to leave this fraction.
 spec fn cancelled(x: Fraction, top: Int, bottom: Int) -> Int {
   opaque

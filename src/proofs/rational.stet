@@ -143,8 +143,11 @@ pub proof fn divides(x: Rational, n: Int) {
   are_the_same(whole(n).times(x).over(n), n * x.top, x.bottom * n, x, x.top, x.bottom)
 }
 
-proof fn divides_unreduced(x: Rational, a: Int, b: Int, n: Int) {
-  require n > 0, b > 0, x.is_ratio(a, b)
+// With its `about`, a caller's proof can divide a sum or a product without citing this.
+pub proof fn divides_unreduced(x: Rational, a: Int, b: Int, n: Int) {
+  require n != 0, x.is_ratio(a, b)
+
+  about x.is_ratio(a, b), x.over(n)
 
   claim x.over(n).is_ratio(a, b * n)
 }
