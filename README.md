@@ -274,7 +274,7 @@ The proofs are for floats and fractions, and don't cover a `Scalar` of your own.
 - For a straight segment, `term` gives a word of k letters the product of the movements along them, divided by k!. With the first law, that fixes every term of every path.
 - `squared_distance` is the sum of the squared differences of the terms. It's never negative, and is zero exactly when the signatures are `==`.
 
-**Proved of `path.signed_area` and `path.lead`** (proved.stet):
+**Proved of `path.signed_area` and `path.lead`** (src/laws.stet):
 - With fractions, the signed area is exactly what the shoelace formula gives. A lead is reported exactly when the size of that area is above `noise`, so never when it's zero, and the area's sign picks the leader.
 - With floats, the lead is chosen in the same way from what `signed_area` returns. It fails only if `signed_area` does, or if `noise` is negative or not finite. That `signed_area` gives the float nearest to the true area is only tested, and so is the rule that rounding never invents a lead or swaps the leader.
 
@@ -284,12 +284,12 @@ The proofs are for floats and fractions, and don't cover a `Scalar` of your own.
 - A call is refused only for a bad setting or a bad piece, and always for those. A piece that's refused changes nothing. One window can still have `:failed` in place of its lead or float signature. That this happens only when floats overflow is only tested.
 - If a window reports a lead, it's between the two channels that were asked for, and the reported area is finite and above `noise`. The rest is only tested, even with fractions: that this is the window's true area, that the leader is the right one, and that no lead is invented or missed.
 
-**Proved of restoring** (src/signature.stet, src/laws.stet and proved.stet):
+**Proved of restoring** (src/signature.stet and src/laws.stet):
 - A restored signature has the channels and the depth that were given, and `terms` lists just the terms that were given, to the last bit.
 - Bad sizes, the wrong number of terms, an infinity or a NaN are always refused. Floats are refused for nothing else, and never when they're a signature's own terms. The only other refusal of fractions is `not_a_signature`.
 - With fractions, a path's signature that's restored from its own terms is `==` to the original. That those terms are never refused is only tested.
 
-**Proved of the limit on `log.exp()`** (src/log_signature.stet and proved.stet): with floats, it fails with `too_deep_for_floats` exactly when there are two or more channels and the depth is above 10. With fractions, it never fails that way.
+**Proved of the limit on `log.exp()`** (src/log_signature.stet and src/laws.stet): with floats, it fails with `too_deep_for_floats` exactly when there are two or more channels and the depth is above 10. With fractions, it never fails that way.
 
 **Proved of fractions and input** (the claims in src/ and signatures.stet):
 - Making a fraction from two whole numbers, adding, subtracting, multiplying and ordering fractions, and dividing one by a whole number, gives the exact answer. That holds for a denominator or a divisor of either sign, and `from_integers` gives none only for zero.

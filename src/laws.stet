@@ -1,13 +1,16 @@
-// The laws of signatures with exact fractions, for any points, channels and depth. Each function
-// makes the calls that a user would, and claims that their answers compare as the law says.
+// What's proved about the package's public calls, beyond the claims that each makes of itself. The
+// sections are on signatures, windows, restoring, areas and leads, and the two scalars. Each
+// function makes the calls that a user would, and claims what comes of them. Nothing imports this
+// file.
 
-part proofs/laws
+part proofs/laws, proofs/leads
 
 import ../signatures
-import ./fraction { Fraction }
-import ./polyline { Polyline, are_points }
+import ./fraction { Fraction, sum_of_products }
+import ./polyline { Lead, Polyline, are_points, lead_for, shoelace_factors }
 import ./problem { Problem }
 import ./rational { Rational }
+import ./scalar { Scalar }
 import ./series { Step, backward, step_from, steps_between }
 import ./signature { Signature }
 import ./sizes { is_possible }
@@ -15,6 +18,8 @@ import ./tensor { Tensor }
 import ./words { is_word }
 
 pub type Point = List<Fraction>
+
+// Signatures, with fractions, for any points, channels and depth.
 
 // In a straight segment, a word of k letters has the product of the movements along those letters,
 // divided by k!. With the next two laws, that fixes every term of every path.
@@ -200,6 +205,22 @@ pub fn removing_leaves_the_rest(points: [Point], cut: Int, depth: Int) -> Bool f
   rest == second
 }
 
+// A distance is never negative, and is zero only between equal signatures.
+pub fn distance_tells_apart(a: Signature<Fraction>, b: Signature<Fraction>) -> Bool fails Problem {
+  claim if a.channels() == b.channels() and a.depth() == b.depth() { succeeds and result }
+
+  distance = a.squared_distance(b)
+  zero = Fraction(0)
+  proof {
+    gaps_add_up(a.tensor, b.tensor, a.tensor.levels.size, 0)
+    fraction.equals_by_value(distance, zero)
+  }
+
+  if a == b { distance == zero } else { zero.is_less(distance) }
+}
+
+// Windows.
+
 // Each window that fits in a path is given in its turn, and has the signature of its own points.
 pub fn window_is_its_own_path(
   path: Polyline<Fraction>,
@@ -221,6 +242,8 @@ pub fn window_is_its_own_path(
   window.start == start and found == own
 }
 
+// Restoring.
+
 // A path's signature that's restored from its own terms is the same one. That those terms are never
 // refused is only tested.
 pub fn restoring_gives_it_back(points: [Point], depth: Int) -> Bool fails Problem {
@@ -238,19 +261,107 @@ pub fn restoring_gives_it_back(points: [Point], depth: Int) -> Bool fails Proble
   restored == original
 }
 
-// A distance is never negative, and is zero only between equal signatures.
-pub fn distance_tells_apart(a: Signature<Fraction>, b: Signature<Fraction>) -> Bool fails Problem {
-  claim if a.channels() == b.channels() and a.depth() == b.depth() { succeeds and result }
+// A float signature's own terms are never refused, and each comes back to the last bit.
+pub fn float_restored(original: Signature<F64>) -> Signature<F64> {
+  proved require is_possible(original.channels(), original.depth())
 
-  distance = a.squared_distance(b)
-  zero = Fraction(0)
-  proof {
-    gaps_add_up(a.tensor, b.tensor, a.tensor.levels.size, 0)
-    fraction.equals_by_value(distance, zero)
+  claim succeeds and result.channels() == original.channels() and result.depth() == original.depth()
+  claim if succeeds and result.terms() returns terms { identical(terms, original.terms()) }
+
+  Signature<F64>.from_terms(original.channels(), original.depth(), original.terms())
+}
+
+// Areas and leads.
+
+// With fractions, the signed area is exactly the shoelace sum.
+pub fn exact_area(path: Polyline<Fraction>, x: Int, y: Int) -> Fraction {
+  require 0 <= x < path.channels, 0 <= y < path.channels
+
+  claim succeeds and result.value() == true_area(path, x, y)
+  claim succeeds and result == path.signed_area(x, y)
+
+  area = path.signed_area(x, y)
+  (across, up) = shoelace_factors(path, x, y)
+  proof dot_is_shoelace(path, x, y, across, up, path.samples.size / path.channels)
+  sum = fraction.dot(across, up)
+  prove area == sum.div_int(2)
+  area
+}
+
+// With fractions, the answer follows the path's true area.
+pub fn exact_lead(path: Polyline<Fraction>, a: Int, b: Int, noise: Fraction) -> Lead<Fraction>? {
+  spec area = true_area(path, a, b)
+
+  claim succeeds == (0 <= a < path.channels and 0 <= b < path.channels and noise.value().top >= 0)
+
+  // No lead is invented, and the leader is never the wrong one.
+  claim if succeeds and result is some(lead) {
+    area.top != 0 and (lead.leader, lead.follower) == if area.top > 0 { (a, b) } else { (b, a) }
   }
 
-  if a == b { distance == zero } else { zero.is_less(distance) }
+  // Its area is the true one.
+  claim if succeeds and result is some(lead) { lead.area.value() == area.abs() }
+
+  // No lead is missed.
+  claim if succeeds { (result is not none) == noise.value().is_less(area.abs()) }
+
+  lead = path.lead(a, b, noise)
+  found = exact_area(path, a, b)
+  proof exact_decision(found, a, b, noise, lead)
+  lead
 }
+
+// With floats, the answer follows `signed_area`, whose rounding is only tested.
+pub fn float_lead(path: Polyline<F64>, a: Int, b: Int, noise: F64) -> Lead<F64>? {
+  claim succeeds == (noise.is_finite() and noise >= 0.0 and path.signed_area(a, b) returns _)
+  claim if succeeds { follows_area(result, path.signed_area(a, b), a, b, noise) }
+
+  lead = path.lead(a, b, noise)
+  area = path.signed_area(a, b)
+  proof float_decision(area, a, b, noise)
+  lead
+}
+
+// Whether the answer is the right one for this area. A lead needs an area that's above the noise.
+spec fn follows_area(answer: Lead<F64>?, area: F64, a: Int, b: Int, noise: F64) -> Bool {
+  lead = answer else return -noise <= area <= noise
+  (area > noise >= 0.0 and lead.leader == a and lead.follower == b and lead.area == area)
+    or (-area > noise >= 0.0 and lead.leader == b and lead.follower == a and lead.area == -area)
+}
+
+spec fn true_area(path: Polyline<Fraction>, x: Int, y: Int) -> Rational {
+  require 0 <= x < path.channels, 0 <= y < path.channels
+
+  shoelace(path, x, y, path.samples.size / path.channels).over(2)
+}
+
+// The sum of x[i] * y[i + 1] - x[i] * y[i - 1] over the first n points, taken as a ring. Over all
+// of them, that's twice the signed area.
+spec fn shoelace(path: Polyline<Fraction>, x: Int, y: Int, n: Int) -> Rational {
+  require 0 <= x < path.channels, 0 <= y < path.channels, n <= path.samples.size / path.channels
+
+  if n <= 0 { return rational.whole(0) }
+  last = path.samples.size / path.channels - 1
+  i = n - 1
+  next = if i == last { 0 } else { i + 1 }
+  previous = if i == 0 { last } else { i - 1 }
+  across = path.samples[i * path.channels + x].value()
+  shoelace(path, x, y, i)
+    .plus(across.times(path.samples[next * path.channels + y].value()))
+    .minus(across.times(path.samples[previous * path.channels + y].value()))
+}
+
+// The two scalars.
+
+// The claims about input say `is_real`, as the code does. For a float, that's just being finite.
+pub proof fn real_means_finite(x: F64) { claim x.is_real() == x.is_finite() }
+
+// The claim of `LogSignature.exp` says `limits_exp_depth`, as the code does. That picks out floats.
+pub proof fn only_floats_are_limited() {
+  claim F64.limits_exp_depth and not Fraction.limits_exp_depth
+}
+
+// The rest is what the laws of signatures share.
 
 // Whether the points make a path, and a list could hold its signature.
 spec fn is_valid(points: [Point], depth: Int) -> Bool {
