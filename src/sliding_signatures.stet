@@ -163,13 +163,9 @@ fn SlidingSignatures.add_piece(edit self, samples: [T], is_last: Bool) -> List<W
     point = samples[at * channels..(at + 1) * channels]
     proof spans_stay(@slide, @depth, point)
     start = @slide.push(point) else continue
-    tensor = if @parts.beginnings.is_empty() {
-      points_to_come = if is_last { some(count - 1 - at) } else { none }
-      @parts.cut_after(@slide, @depth, start, beginnings_to_keep(@slide, points_to_come))
-    } else {
-      @parts.join_next(@slide, @depth, start)
-    }
-
+    points_to_come = if is_last { some(count - 1 - at) } else { none }
+    tensor = @parts.join_next(@slide, @depth, start)
+      else @parts.cut_after(@slide, @depth, start, beginnings_to_keep(@slide, points_to_come))
     windows.push(Window { start, answer: answer_for(tensor) })
   }
 
@@ -199,15 +195,20 @@ fn beginnings_to_keep<T: Scalar>(slide: Slide<T>, points_to_come: Int?) -> Int {
   min(under_way, points / slide.stride)
 }
 
-// Returns the tensor of the window at `start`, which has just ended, and uses up its beginning.
-fn Parts.join_next(edit self, slide: Slide<T>, depth: Int, start: Int) -> Tensor<T> fails Problem {
+// Returns the tensor of the window at `start`, which has just ended, or none if the beginnings have
+// run out.
+fn Parts.join_next(edit self, slide: Slide<T>, depth: Int, start: Int) -> Tensor<T>? fails Problem {
   proved require slide.has_just_ended(start), is_possible(slide.channels, depth)
-  proved require @are_ready(slide, depth, start), @beginnings.size > 0
+  proved require @are_ready(slide, depth, start)
 
-  claim succeeds and is_between(result, slide, depth, start, start + slide.width)
+  claim succeeds and (result is none) == ((old @beginnings).size == 0)
+  claim if succeeds and result is some(window) {
+    is_between(window, slide, depth, start, start + slide.width)
+  }
+
   claim @are_ready(slide, depth, start + slide.stride)
 
-  beginning = @beginnings.pop() else panic("there's a beginning left")
+  beginning = try @beginnings.pop()
   end = start + slide.width
   var ending = between(slide, depth, end - slide.stride, end)
   if @ending is some(earlier) {
@@ -287,13 +288,8 @@ fn reach_back<T: Scalar>(
       // Each join moves the start back by a stride.
       invariant is_between(beginning, slide, depth, from - done * stride, end)
 
-      prepend_by_join(
-        edit beginning,
-        slide,
-        depth,
-        from - (done + 1) * stride,
-        from - done * stride,
-      )
+      reached = from - done * stride
+      prepend_by_join(edit beginning, slide, depth, reached - stride, reached)
     }
   } else {
     prepend_by_steps(edit beginning, slide, from - strides * stride, from)
