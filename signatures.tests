@@ -12,7 +12,24 @@ test "the count stops where a list does" {
   expect term_count(2, 48) fails :too_many_terms
 }
 
-test "the README's example gives what it says" {
+fn signature_of(points: [List<F64>]) -> Signature<F64> {
+  Signature.of(Polyline<F64>.new(points), depth: 3)
+}
+
+test "the README's example of comparing strokes gives what it says" {
+  letters = [
+    signature_of([[0.0, 1.0], [0.0, 0.0], [1.0, 0.0]]),
+    signature_of([[0.0, 1.0], [1.0, 1.0], [0.4, 0.0]]),
+    signature_of([[0.0, 1.0], [1.0, 1.0], [0.0, 0.0], [1.0, 0.0]]),
+  ]
+
+  stroke =
+    signature_of([[5.0, 3.0], [5.4, 3.05], [5.95, 3.0], [5.5, 2.45], [5.05, 2.0], [6.0, 1.95]])
+  expect letters.map(letter => stroke.squared_distance(letter).to_fixed(3)).join(" ")
+    == "1.015 1.584 0.016"
+}
+
+test "the README's example of the other calls gives what it says" {
   path = Polyline<F64>.new([[0.0, 0.0], [2.0, 0.0], [2.0, 3.0]])
   whole = Signature.of(path, 2)
   expect "{whole.terms()}" == "[2, 3, 2, 6, 0, 4.5]"
