@@ -158,6 +158,7 @@ pub proof fn divisor_comes_out(x: Rational, n: Int, y: Rational) {
   claim x.over(n).times(y) == x.times(y).over(n)
 
   divides(x, n)
+  divides(x.times(y), n)
   products_regroup(Rational(1, n), x, y)
 }
 
