@@ -196,7 +196,6 @@ fn reduced(take numerator: Integer, take denominator: Integer) -> Fraction {
   // The common factor has the denominator's sign, so dividing by it leaves that above zero.
   greatest = greatest_common(numerator.magnitude, denominator.magnitude)
   common = Integer.from_sign_and_magnitude(denominator.negative, greatest)
-  proof divisor.signs_are_ignored(numerator.value(), denominator.value())
   if common.to_int() == 1 { return Fraction { numerator, denominator } }
   (top, bottom) = (quotient(numerator, common), quotient(denominator, common))
   spec size = common.value().abs()

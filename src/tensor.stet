@@ -70,13 +70,18 @@ pub fn Tensor.from_terms(channels: Int, depth: Int, terms: [T]) -> Tensor<T> {
   var levels: List<List<T>> = [[T.whole(1)]], start = 0
   for k in 1..depth + 1 {
     invariant levels.size == k and has_level_sizes(levels, channels)
-    invariant identical(levels[0], [T.whole(1)])
     invariant start == word_count(channels, k - 1) and start <= terms.size
     invariant identical(levels[1..].flat_map(level => level), terms[..start])
+
+    // Level 0 is never touched.
+    invariant identical(levels[0], [T.whole(1)])
+
+    // Copying real terms makes real levels.
     invariant if terms.all(x => x.is_real()) and T.whole(1).is_real() {
       levels.all(level => level.all(x => x.is_real()))
     }
 
+    // This level ends within the terms.
     proof sizes.word_count_grows(channels, k, depth)
     end = start + channels.pow(k)
     levels.push(copy terms[start..end])

@@ -36,7 +36,6 @@ proof fn step_cancels(v: Step) {
   } by {
     rational.cancels(v[i])
     zero_and_one(v[i])
-    zero_and_one(opposite(v)[i])
   }
 
   standing_still_is_nothing(still)
@@ -56,10 +55,7 @@ pub proof fn backward_mirrors(steps: [Step], word: [Int]) {
 
   claim term(backward(steps), word) == signed(term(steps, word.reversed()), word.size)
 
-  if steps.size == 0 {
-    opens(backward(steps), word, 1)
-    return
-  }
+  if steps.size == 0 { return }
 
   (v, rest) = (steps[0], steps[1..])
 
@@ -72,7 +68,6 @@ pub proof fn backward_mirrors(steps: [Step], word: [Int]) {
   }
 
   cut_sum_mirrors(v, rest, word, word.size + 1)
-  zero_is_unsigned(word.size)
   zero_and_one(term(backward(steps), word))
 }
 
@@ -123,7 +118,6 @@ proof fn segment_mirrors(v: Step, word: [Int]) {
   segment_mirrors(v, word[..k - 1])
   segment_ends(opposite(v), word, 1)
   segment_peels(v, mirror, 1)
-  zero_is_unsigned(1)
   divisor_comes_out(signed(last, 1), k, signed(shorter, k - 1))
   signs_multiply(last, 1, shorter, k - 1)
   rational.negates(whole(k), term([v], mirror))
@@ -154,8 +148,4 @@ proof fn signs_multiply(x: Rational, m: Int, y: Rational, n: Int) {
   claim signed(x, m).times(signed(y, n)) == signed(x.times(y), m + n)
 
   rational.negates(x, y)
-  rational.negates(x, y.negated())
-  rational.negates(x.times(y), y)
 }
-
-proof fn zero_is_unsigned(length: Int) { claim signed(whole(0), length) == whole(0) }

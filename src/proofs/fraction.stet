@@ -83,6 +83,8 @@ proof fn product_is_reduced(x: Fraction, y: Fraction, left: Fraction, right: Fra
   divisor.factors_stay_coprime(left.top(), m, right.bottom(), n)
   divisor.factors_stay_coprime(right.top(), n, left.bottom(), m)
   divisor.product_stays_coprime(left.top(), left.bottom(), right.bottom())
+
+  // The same goes for the other numerator.
   divisor.product_stays_coprime(right.top(), left.bottom(), right.bottom())
 
   // The denominator has nothing in common with either numerator, and so nor with their product.

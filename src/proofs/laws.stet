@@ -118,7 +118,6 @@ proof fn step_reverses(start: List<Rational>, end: List<Rational>) {
 
   prove every c in 0..start.size { start[c].minus(end[c]) == end[c].minus(start[c]).negated() } by {
     rational.negates(end[c], start[c].negated())
-    rational.negates(start[c], end[c])
   }
 }
 

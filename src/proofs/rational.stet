@@ -139,7 +139,6 @@ pub proof fn divides(x: Rational, n: Int) {
 
   // Dividing n x by n gives (n top)/(bottom n).
   works_unreduced(whole(n), n, 1, x, x.top, x.bottom)
-  divides_unreduced(whole(n).times(x), n * x.top, x.bottom, n)
   are_the_same(whole(n).times(x).over(n), n * x.top, x.bottom * n, x, x.top, x.bottom)
 }
 
@@ -194,7 +193,6 @@ pub proof fn negates(x: Rational, y: Rational) {
   distributes(whole(-1), x, y)
   products_regroup(whole(-1), x, y)
   factors_swap(whole(-1), x, y)
-  are_the_same(x.negated().negated(), -x.negated().top, x.negated().bottom, x, x.top, x.bottom)
 }
 
 proof fn is_times_minus_one(x: Rational) {
